@@ -1,0 +1,56 @@
+// What's for sale: cars, add-ons and insurance bands. Every price is for the same period.
+
+pub type Money = Decimal(2)
+pub type Rate = Decimal(4)
+
+// These limits are far above any real price, and keep a package's cost within a Money.
+pub type Price = Money where 0 <= it <= 1_000_000_000
+pub type MileagePrice = Rate where 0 <= it <= 1_000_000
+
+pub type Seats = Int where it >= 1
+pub type Miles = Int where it >= 0
+
+// How costly a driver is to insure. Only the order of the levels matters.
+pub type Risk = Int where it >= 0
+
+pub data Car {
+  name: Text,
+  seats: Seats,
+  price: Price,
+  per_mile: MileagePrice = 0,
+  features: List<Text> = [],
+}
+
+// An add-on supplies the feature that it's named after.
+pub data AddOn {
+  name: Text,
+  price: Price,
+  cars: List<Text>? = none,  // The cars that it fits, or none if it fits them all.
+}
+
+pub data Band {
+  name: Text,
+  price: Price,
+  max_risk: Risk = 0,
+  max_miles: Miles? = none,
+  cars: List<Text>? = none,  // The cars that it insures, or none if it insures them all.
+}
+
+pub data Catalog { cars: List<Car>, add_ons: List<AddOn>, bands: List<Band> }
+
+pub fn AddOn.fits(self, car: Car) -> Bool {
+  if @cars is some(names) { names.has(car.name) } else { true }
+}
+
+pub fn Band.insures(self, car: Car) -> Bool {
+  if @cars is some(names) { names.has(car.name) } else { true }
+}
+
+pub fn Band.allows(self, risk: Risk, miles: Miles) -> Bool {
+  risk <= @max_risk and if @max_miles is some(limit) { miles <= limit } else { true }
+}
+
+// Rounds to the nearest cent, and half a cent up.
+pub fn Car.mileage_cost(self, miles: Miles) -> Money {
+  Money.units((@per_mile.units * miles + 50) / 100)
+}
