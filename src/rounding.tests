@@ -1,0 +1,25 @@
+test "leftover cents go to the largest fractions" {
+  expect round_to_total([12, 19, 19], 10, 5) == [1, 2, 2]
+  expect round_to_total([13, 13, 14], 10, 4) == [1, 1, 2]
+}
+
+test "a tie goes to the share that's listed first" {
+  expect round_to_total([100, 100, 100], 3, 100) == [34, 33, 33]
+  expect round_to_total([0, 200, 200, 200], 3, 200) == [0, 67, 67, 66]
+}
+
+test "a negative share is rounded down too, and not toward zero" {
+  expect round_to_total([-16, 26], 10, 1) == [-2, 3]
+}
+
+type Denominator = Int where 1 <= it <= 12
+
+test "it agrees with sorting the fractions" (drawn: [i16], denominator: Denominator, up: Bool) {
+  numerators = drawn.map(numerator => Int(numerator))
+  sum = numerators.sum()
+  total = if up { sum.ceil_div(denominator) } else { sum.floor_div(denominator) }
+  var expected = numerators.map(numerator => numerator.floor_div(denominator))
+  queue = List.filled_by(drawn.size, at => (-numerators[at].floor_mod(denominator), at)).sorted()
+  for (_, at) in queue[..total - expected.sum()] { expected[at] += 1 }
+  expect round_to_total(drawn.map(numerator => i128(numerator)), denominator, total) == expected
+}
