@@ -1,4 +1,13 @@
 // What's for sale: cars, add-ons and insurance bands. Every price is for the same period.
+import json { Json }
+import unicode
+
+// Names are printed as they are, so one can't be allowed to break a line or control the terminal.
+pub type Name = Text where is_name(it), "must be a name on one line"
+
+fn is_name(text: Str) -> Bool {
+  not unicode.trim(text).is_empty() and not text.char_list().any(c => c.is_unsafe_to_print())
+}
 
 pub type Money = Decimal(2)
 pub type Rate = Decimal(4)
@@ -14,27 +23,31 @@ pub type Miles = Int where it >= 0
 pub type Risk = Int where it >= 0
 
 pub data Car {
-  name: Text,
+  name: Name,
   seats: Seats,
   price: Price,
   per_mile: MileagePrice = 0,
-  features: List<Text> = [],
+  features: List<Name> = [],
 }
 
 // An add-on supplies the feature that it's named after.
 pub data AddOn {
-  name: Text,
+  name: Name,
   price: Price,
   cars: List<Text>? = none,  // The cars that it fits, or none if it fits them all.
 }
 
 pub data Band {
-  name: Text,
+  name: Name,
   price: Price,
   max_risk: Risk = 0,
   max_miles: Miles? = none,
   cars: List<Text>? = none,  // The cars that it insures, or none if it insures them all.
 }
+
+Car is Json
+AddOn is Json
+Band is Json
 
 pub data Catalog { cars: List<Car>, add_ons: List<AddOn>, bands: List<Band> }
 

@@ -1,0 +1,80 @@
+// The input file: who shares the car, and what they can choose from.
+import json { Json }
+import unicode
+import ./catalog { AddOn, Band, Car, Catalog, Name, Risk, Seats }
+import ./groups
+
+// This limit keeps the whole street's mileage cost within a Money.
+pub type OwnMiles = Int where 0 <= it <= 10_000_000
+
+pub data Neighbor {
+  name: Name,
+  miles: OwnMiles,
+  seats: Seats = 1,
+  risk: Risk = 0,
+  features: List<Name> = [],
+}
+
+pub type Neighbors = List<Neighbor>
+  where 1 <= it.size <= groups.max_people, "must list 1 to 20 neighbors"
+
+pub data Street { neighbors: Neighbors, catalog: Catalog }
+
+data StreetFile {
+  neighbors: Neighbors,
+  cars: List<Car>,
+  add_ons: List<AddOn> = [],
+  insurance: List<Band>,
+}
+
+Neighbor is Json
+StreetFile is Json
+
+pub data Mistake { message: Text }
+
+pub fn parse(source: [u8]) -> Street {
+  file = json.decode_strict<StreetFile>(source) catch e { fail Mistake { message: "{e}" } }
+  check_unique("neighbors", file.neighbors.map(neighbor => neighbor.name))
+  check_unique("cars", file.cars.map(car => car.name))
+  for add_on in file.add_ons { check_cars_are_listed(add_on.name, add_on.cars, file.cars) }
+  for band in file.insurance { check_cars_are_listed(band.name, band.cars, file.cars) }
+  check_spelling(
+    file.neighbors.flat_map(neighbor => neighbor.features)
+      + file.cars.flat_map(car => car.features)
+      + file.add_ons.map(add_on => add_on.name)
+  )
+
+  Street {
+    neighbors: file.neighbors,
+    catalog: Catalog { cars: file.cars, add_ons: file.add_ons, bands: file.insurance },
+  }
+}
+
+fn check_unique(kind: Str, names: [Name]) {
+  var seen = Set<Text>()
+  for name in names {
+    if not seen.add(unicode.name_key(name)) {
+      fail Mistake { message: "two {kind} are named \"{name}\"" }
+    }
+  }
+}
+
+fn check_cars_are_listed(item: Str, wanted: List<Text>?, cars: [Car]) {
+  names = wanted else return
+  for name in names {
+    if not cars.any(car => car.name == name) {
+      fail Mistake { message: "\"{item}\" is for the car \"{name}\", which isn't listed" }
+    }
+  }
+}
+
+// Features are matched exactly, so a car with a "Tow bar" would quietly be sold a "tow bar" too.
+fn check_spelling(features: [Name]) {
+  var spellings = Map<Text, Text>()
+  for feature in features {
+    first = spellings.get_or_insert(unicode.name_key(feature), feature)
+    if first != feature {
+      fail Mistake { message: "\"{first}\" is also spelled \"{feature}\", so choose one spelling" }
+    }
+  }
+}

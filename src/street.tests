@@ -1,0 +1,53 @@
+const example: [u8] = embed "../examples/street.json"
+
+// Returns what's wrong with the example after one edit.
+fn mistake_after(from: Str, to: Str) -> Text {
+  _ = parse(example.replace(from, to)) catch mistake { return mistake.message }
+  "nothing"
+}
+
+test "the example is read, and what it leaves out has a default" {
+  street = parse(example)
+  expect street.neighbors[3] == Neighbor { name: "Dev", miles: 9000, seats: 1, risk: 0 }
+  expect street.catalog.cars[1].per_mile == 0.155
+  expect street.catalog.add_ons == [AddOn { name: "tow bar", price: 250, cars: ["minivan"] }]
+  expect street.catalog.bands[1] == Band { name: "standard", price: 700, max_risk: 0 }
+}
+
+test "a bad value is refused with its place" {
+  expect mistake_after("3000", "-1") == `"neighbors[0].miles": must be 0 to 10000000`
+  expect mistake_after("1800", "1800.005")
+    == `"cars[0].price": must have at most 2 digits after the point`
+  expect mistake_after("1800", "-1") == `"cars[0].price": must be 0 to 1000000000`
+  expect mistake_after(`"risk"`, `"rsik"`)
+    == `"neighbors[2]": line 5: rsik isn't allowed here. Did you mean risk?`
+  expect mistake_after(`, "miles": 9000`, "") == `"neighbors[3].miles": is needed`
+  expect mistake_after("Ann", " ") == `"neighbors[0].name": must be a name on one line`
+  expect mistake_after("Ann", `A\nn`) == `"neighbors[0].name": must be a name on one line`
+  expect mistake_after("9000 }", "9000 },")
+    == "must be JSON, but has a syntax error at line 7, column 3"
+}
+
+test "names have to be told apart, and have to match" {
+  expect mistake_after("Ben", "ann") == `two neighbors are named "ann"`
+  expect mistake_after("estate", "minivan") == `two cars are named "minivan"`
+  expect mistake_after(`["minivan"]`, `["van"]`)
+    == `"tow bar" is for the car "van", which isn't listed`
+  expect mistake_after("700", `700, "cars": ["van"]`)
+    == `"standard" is for the car "van", which isn't listed`
+  expect mistake_after(`"tow bar", "price"`, `"Tow bar", "price"`)
+    == `"tow bar" is also spelled "Tow bar", so choose one spelling`
+}
+
+fn street_of(people: Int) -> Text {
+  neighbors = List.filled_by(people, at => `{"miles": 0, "name": "` + "n{at}" + `"}`)
+  `{"cars": [], "insurance": [], "neighbors": [` + neighbors.join(",") + "]}"
+}
+
+test "a street has 1 to 20 neighbors" {
+  expect parse(street_of(1)).neighbors.size == 1
+  expect parse(street_of(20)).neighbors.size == 20
+  expect parse(street_of(each(0, 21))) fails Mistake {
+    message: `"neighbors": must list 1 to 20 neighbors`,
+  }
+}
