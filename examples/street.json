@@ -1,8 +1,8 @@
 {
   "neighbors": [
     { "name": "Ann", "miles": 3000, "seats": 7 },
-    { "name": "Ben", "miles": 2000, "features": ["tow bar"] },
-    { "name": "Cleo", "miles": 1500, "risk": 2 },
+    { "name": "Ben", "miles": 2020, "features": ["tow bar"] },
+    { "name": "Cleo", "miles": 1510, "risk": 2 },
     { "name": "Dev", "miles": 9000 }
   ],
   "cars": [

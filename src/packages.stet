@@ -1,8 +1,8 @@
 // Finds the cheapest package that meets a set of needs.
-import ./catalog { AddOn, Band, Car, Catalog, Miles, Money, Risk, Seats }
+import ./catalog { AddOn, Band, Car, Catalog, Miles, Money, Name, Risk, Seats }
 
 // What one neighbor needs, or several together.
-pub data Needs { seats: Seats, miles: Miles, risk: Risk, features: List<Text> }
+pub data Needs { seats: Seats, miles: Miles, risk: Risk, features: List<Name> }
 
 // One car with its add-ons and its insurance, driven for some miles.
 pub data Package { car: Car, add_ons: List<AddOn>, band: Band, miles: Miles }
@@ -37,7 +37,7 @@ fn cheapest_band(car: Car, bands: [Band], needs: Needs) -> Band? {
     .min_by(band => band.price)
 }
 
-fn cheapest_add_ons(car: Car, on_offer: [AddOn], features: [Text]) -> List<AddOn>? {
+fn cheapest_add_ons(car: Car, on_offer: [AddOn], features: [Name]) -> List<AddOn>? {
   var chosen = List<AddOn>()
   for feature in features {
     if car.features.has(feature) or chosen.any(add_on => add_on.name == feature) { continue }
@@ -47,7 +47,7 @@ fn cheapest_add_ons(car: Car, on_offer: [AddOn], features: [Text]) -> List<AddOn
   chosen
 }
 
-fn cheapest_add_on(car: Car, on_offer: [AddOn], feature: Str) -> AddOn? {
+fn cheapest_add_on(car: Car, on_offer: [AddOn], feature: Name) -> AddOn? {
   on_offer
     .filter(add_on => add_on.name == feature and add_on.fits(car))
     .min_by(add_on => add_on.price)

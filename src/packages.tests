@@ -18,7 +18,7 @@ fn showroom() -> Catalog {
   }
 }
 
-fn quote(seats: Seats = 1, miles: Miles = 0, risk: Risk = 0, features: List<Text> = []) -> Text {
+fn quote(seats: Seats = 1, miles: Miles = 0, risk: Risk = 0, features: List<Name> = []) -> Text {
   package = cheapest(showroom(), Needs { seats, miles, risk, features }) else return "nothing"
   "{package.car.name}, {package.band.name}: {package.cost()}"
 }

@@ -1,0 +1,53 @@
+// The report. Each section is passed to `print` a line at a time, since some can be very long.
+import unicode { Align }
+import ./groups
+import ./packages { Package }
+import ./shapley
+import ./split { Split }
+import ./street { Street }
+import ./wording { cents, money }
+
+pub fn write<E>(street: Street, shared: Split, print: fn(Str) fails E) {
+  write_package(split.package_for(street, groups.everyone(street.neighbors.size)), print)
+  print("")
+  write_bills(street, shared, print)
+}
+
+fn write_package<E>(package: Package, print: fn(Str) fails E) {
+  car = package.car
+  var rows: List<List<Text>> = [["Car", car.name, money(car.price)]]
+  for add_on in package.add_ons { rows.push(["Add-on", add_on.name, money(add_on.price)]) }
+  rows.push(["Insurance", package.band.name, money(package.band.price)])
+  rows.push([
+    "Mileage",
+    "{wording.miles(package.miles)} at {car.per_mile.text().without_trailing_zeros()}",
+    money(car.mileage_cost(package.miles)),
+  ])
+
+  rows.push(["Total", "", money(package.cost())])
+  print("THE CHEAPEST PACKAGE FOR EVERYONE")
+  write_table(rows, [:left, :left, :right], print)
+}
+
+fn write_bills<E>(street: Street, shared: Split, print: fn(Str) fails E) {
+  orders = shapley.order_count(street.neighbors.size)
+  var rows: List<List<Text>> = [["Neighbor", "Bill", "Exact share"]]
+  for person, neighbor in street.neighbors {
+    bill = shared.bills[person]
+    share = shared.shares[person]
+    note = if i128(bill) * orders > share { ", rounded up" } else { "" }
+    rows.push([neighbor.name, cents(bill), wording.exact_cents(share, orders) + note])
+  }
+
+  rows.push(["Total", cents(shared.bills.sum())])
+  print("BILLS")
+  write_table(rows, [:left, :right], print)
+  print("")
+  print("  A share is what a neighbor adds to the cost, averaged over every order of joining.")
+  print("  Shares are rounded down. Leftover cents go, one each, to the shares with the largest")
+  print("  fractions of a cent, and a tie goes to the neighbor who is listed first.")
+}
+
+fn write_table<E>(rows: [List<Text>], alignments: [Align], print: fn(Str) fails E) {
+  for line in unicode.format_table(rows, alignments).lines() { print("  {line}") }
+}

@@ -1,0 +1,43 @@
+// Amounts, groups and needs as the report and the error messages write them.
+import ./catalog { Money }
+import ./groups { Group }
+import ./packages { Needs }
+import ./street { Neighbor }
+
+pub fn money(amount: Money) -> Text { amount.text().with_commas() }
+
+pub fn cents(amount: Int) -> Text { money(Money.units(amount)) }
+
+// Writes `numerator / denominator` cents without rounding.
+pub fn exact_cents(numerator: i128, denominator: Int) -> Text {
+  whole = cents(Int(numerator.floor_div(denominator)))
+  rest = Int(numerator.floor_mod(denominator))
+  if rest == 0 { return whole }
+  common = rest.gcd(denominator)
+  "{whole} + {rest / common}/{denominator / common} cent"
+}
+
+pub fn miles(count: Int) -> Text { count.with_noun("mile", "miles").with_commas() }
+
+pub fn listed(items: [Text]) -> Text {
+  if items.size < 2 { return items.join("") }
+  "{items[..items.size - 1].join(", ")} and {items[items.size - 1]}"
+}
+
+pub fn names(neighbors: [Neighbor], group: Group) -> Text {
+  listed(groups.members(group, neighbors.size).map(person => Text(neighbors[person].name)))
+}
+
+pub fn needs(wanted: Needs) -> Text {
+  var items: List<Text> = [miles(wanted.miles)]
+  if wanted.seats > 1 { items.push("{wanted.seats} seats") }
+  items.extend(wanted.features)
+  if wanted.risk > 0 { items.push("risk level {wanted.risk}") }
+  items.join(", ")
+}
+
+expect exact_cents(600_000, 6) == "1,000.00"
+expect exact_cents(604, 6) == "1.00 + 2/3 cent"
+expect listed(["a"]) == "a"
+expect listed(["a", "b", "c"]) == "a, b and c"
+expect miles(1) == "1 mile"
