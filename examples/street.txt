@@ -16,3 +16,11 @@ BILLS
   A share is what a neighbor adds to the cost, averaged over every order of joining.
   Shares are rounded down. Leftover cents go, one each, to the shares with the largest
   fractions of a cent, and a tie goes to the neighbor who is listed first.
+
+WHO WOULD PAY LESS ALONE
+  Ben, Cleo and Dev would pay 6,142.15 instead of 6,402.37, and save 260.22:
+    estate 2,600.00 + new driver insurance 1,600.00 + 12,530 miles 1,942.15
+  Ann, Ben and Cleo would pay 7,970.20 instead of 8,220.20, and save 250.00:
+    minivan 3,900.00 + tow bar 250.00 + new driver insurance 1,600.00 + 6,530 miles 2,220.20
+  Cleo and Dev would pay 4,661.20 instead of 4,753.61, and save 92.41:
+    hatchback 1,800.00 + new driver insurance 1,600.00 + 10,510 miles 1,261.20

@@ -23,6 +23,37 @@ test "the example's report, from a file or from standard input" with scenarios {
   })
 }
 
+// Four neighbors with identical needs, any two of whom could be insured for five cents.
+fn four_alike(price_for_all: Str) -> Text {
+  neighbors = ["A", "B", "C", "D"].map(name => `{"miles": 1, "name": "` + name + `"}`).join(",")
+  pair = `{"name": "pair", "price": 0.05, "max_miles": 2}`
+  all = `{"name": "all", "price": ` + price_for_all + "}"
+  car = `{"name": "car", "seats": 4, "price": 0}`
+  `{` + "\"neighbors\": [{neighbors}], \"cars\": [{car}], \"insurance\": [{pair}, {all}]" + `}`
+}
+
+fn who_would_pay_less(input: Str) -> List<Text> {
+  output = run_command("", input: input).stdout
+  (_, section) = output.cut_text("WHO WOULD PAY LESS ALONE\n")
+  (section else panic("the report has that section")).lines().map(line => "{line.trim()}")
+}
+
+test "the report says so when nobody would pay less alone" with scenarios {
+  with_tool(() => {
+    expect who_would_pay_less(four_alike("0.08"))
+      == ["Nobody. No subgroup has a package that costs less than its bills."]
+  })
+}
+
+test "a saving that only comes from leftover cents is marked" with scenarios {
+  with_tool(() => {
+    expect who_would_pay_less(four_alike("0.10")) == [
+      "A and B would pay 0.05 instead of 0.06, and save 0.01, only because of leftover cents:",
+      "car 0.00 + pair insurance 0.05 + 2 miles 0.00",
+    ]
+  })
+}
+
 test "needs that no package meets are traced to the neighbors who have them" with scenarios {
   with_tool(() => {
     expect run_command("", input: example_with(`"risk": 2`, `"risk": 3`))

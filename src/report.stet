@@ -1,5 +1,6 @@
 // The report. Each section is passed to `print` a line at a time, since some can be very long.
 import unicode { Align }
+import ./breakaways { Breakaway }
 import ./groups
 import ./packages { Package }
 import ./shapley
@@ -11,6 +12,8 @@ pub fn write<E>(street: Street, shared: Split, print: fn(Str) fails E) {
   write_package(split.package_for(street, groups.everyone(street.neighbors.size)), print)
   print("")
   write_bills(street, shared, print)
+  print("")
+  write_breakaways(street, shared, print)
 }
 
 fn write_package<E>(package: Package, print: fn(Str) fails E) {
@@ -46,6 +49,27 @@ fn write_bills<E>(street: Street, shared: Split, print: fn(Str) fails E) {
   print("  A share is what a neighbor adds to the cost, averaged over every order of joining.")
   print("  Shares are rounded down. Leftover cents go, one each, to the shares with the largest")
   print("  fractions of a cent, and a tie goes to the neighbor who is listed first.")
+}
+
+fn write_breakaways<E>(street: Street, shared: Split, print: fn(Str) fails E) {
+  found = breakaways.find(shared)
+  print("WHO WOULD PAY LESS ALONE")
+  if found.is_empty() {
+    print("  Nobody. No subgroup has a package that costs less than its bills.")
+  }
+
+  for breakaway in found {
+    package = split.package_for(street, breakaway.group)
+    print("  {breakaway_headline(street, shared, breakaway, package)}")
+    print("    {wording.package(package)}")
+  }
+}
+
+fn breakaway_headline(street: Street, shared: Split, breakaway: Breakaway, own: Package) -> Text {
+  who = wording.names(street.neighbors, breakaway.group)
+  billed = cents(breakaways.billed(shared.bills, breakaway.group))
+  cause = if breakaway.is_from_rounding(shared) { ", only because of leftover cents" } else { "" }
+  "{who} would pay {money(own.cost())} instead of {billed}, and save {cents(breakaway.saving)}{cause}:"
 }
 
 fn write_table<E>(rows: [List<Text>], alignments: [Align], print: fn(Str) fails E) {

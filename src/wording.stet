@@ -1,7 +1,7 @@
 // Amounts, groups and needs as the report and the error messages write them.
 import ./catalog { Money }
 import ./groups { Group }
-import ./packages { Needs }
+import ./packages { Needs, Package }
 import ./street { Neighbor }
 
 pub fn money(amount: Money) -> Text { amount.text().with_commas() }
@@ -34,6 +34,15 @@ pub fn needs(wanted: Needs) -> Text {
   items.extend(wanted.features)
   if wanted.risk > 0 { items.push("risk level {wanted.risk}") }
   items.join(", ")
+}
+
+// Lists what's in a package, each with its price.
+pub fn package(chosen: Package) -> Text {
+  var items: List<Text> = ["{chosen.car.name} {money(chosen.car.price)}"]
+  for add_on in chosen.add_ons { items.push("{add_on.name} {money(add_on.price)}") }
+  items.push("{chosen.band.name} insurance {money(chosen.band.price)}")
+  items.push("{miles(chosen.miles)} {money(chosen.car.mileage_cost(chosen.miles))}")
+  items.join(" + ")
 }
 
 expect exact_cents(600_000, 6) == "1,000.00"

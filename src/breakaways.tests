@@ -1,0 +1,20 @@
+import ./samples { DrawnStreet }
+
+test "just the groups whose own package costs less than their bills are found" (
+  drawn: DrawnStreet,
+) {
+  street = DrawnStreet { ..drawn, fallback_price: drawn.fallback_price else 0 }.street()
+  shared = split.split(street)
+  var expected = List<Breakaway>()
+  for group in 1..2.pow(street.neighbors.size) {
+    var saving = -split.package_for(street, group).cost().units
+    for person, bill in shared.bills { saving += bill * ((group / 2.pow(person)) % 2) }
+    if saving > 0 { expected.push(Breakaway { group, saving }) }
+  }
+
+  expect find(shared) == expected.sorted_by(breakaway => -breakaway.saving)
+}
+
+test "a group that would pay the same alone isn't found" {
+  expect find(Split { costs: [0, 5, 7, 12], shares: [10, 14], bills: [5, 7] }) == []
+}
