@@ -17,6 +17,15 @@ BILLS
   Shares are rounded down. Leftover cents go, one each, to the shares with the largest
   fractions of a cent, and a tie goes to the neighbor who is listed first.
 
+WHY THE BILLS DIFFER
+  Neighbor       Car  Add-ons  Insurance   Mileage      Bill
+  Ann       2,150.00   125.00     112.50  2,240.33  4,627.83
+  Ben         850.00   125.00     112.50    561.26  1,648.76
+  Cleo        450.00     0.00   1,137.50    356.11  1,943.61
+  Dev         450.00     0.00     237.50  2,122.50  2,810.00
+
+  Each part of the cost is averaged in the same way, and rounded so that each row adds up.
+
 WHO WOULD PAY LESS ALONE
   Ben, Cleo and Dev would pay 6,142.15 instead of 6,402.37, and save 260.22:
     estate 2,600.00 + new driver insurance 1,600.00 + 12,530 miles 1,942.15

@@ -12,7 +12,7 @@ pub data Breakaway {
 pub fn find(shared: Split) -> List<Breakaway> {
   var found = List<Breakaway>()
   for group in 1..shared.costs.size {
-    saving = billed(shared.bills, group) - shared.costs[group]
+    saving = billed(shared.bills, group) - shared.costs[group].total()
     if saving > 0 { found.push(Breakaway { group, saving }) }
   }
 
@@ -28,5 +28,5 @@ pub fn billed(bills: [Int], group: Group) -> Int {
 pub fn Breakaway.is_from_rounding(self, shared: Split) -> Bool {
   people = shared.shares.size
   exact = groups.members(@group, people).sum(person => shared.shares[person])
-  exact <= i128(shared.costs[@group]) * shapley.order_count(people)
+  exact <= i128(shared.costs[@group].total()) * shapley.order_count(people)
 }

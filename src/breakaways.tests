@@ -1,9 +1,10 @@
+import ./packages { Itemized }
 import ./samples { DrawnStreet }
 
 test "just the groups whose own package costs less than their bills are found" (
   drawn: DrawnStreet,
 ) {
-  street = DrawnStreet { ..drawn, fallback_price: drawn.fallback_price else 0 }.street()
+  street = drawn.served_street()
   shared = split.split(street)
   var expected = List<Breakaway>()
   for group in 1..2.pow(street.neighbors.size) {
@@ -16,5 +17,6 @@ test "just the groups whose own package costs less than their bills are found" (
 }
 
 test "a group that would pay the same alone isn't found" {
-  expect find(Split { costs: [0, 5, 7, 12], shares: [10, 14], bills: [5, 7] }) == []
+  costs = [0, 5, 7, 12].map(car => Itemized { car })
+  expect find(Split { costs, shares: [10, 14], bills: [5, 7] }) == []
 }

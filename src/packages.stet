@@ -7,9 +7,21 @@ pub data Needs { seats: Seats, miles: Miles, risk: Risk, features: List<Name> }
 // One car with its add-ons and its insurance, driven for some miles.
 pub data Package { car: Car, add_ons: List<AddOn>, band: Band, miles: Miles }
 
-pub fn Package.cost(self) -> Money {
-  @car.price + @add_ons.sum(add_on => add_on.price) + @band.price + @car.mileage_cost(@miles)
+// A package's cost, part by part, in cents.
+pub data Itemized { car: Int = 0, add_ons: Int = 0, insurance: Int = 0, mileage: Int = 0 }
+
+pub fn Itemized.total(self) -> Int { @car + @add_ons + @insurance + @mileage }
+
+pub fn Package.itemized(self) -> Itemized {
+  Itemized {
+    car: @car.price.units,
+    add_ons: @add_ons.sum(add_on => add_on.price.units),
+    insurance: @band.price.units,
+    mileage: @car.mileage_cost(@miles).units,
+  }
 }
+
+pub fn Package.cost(self) -> Money { Money.units(@itemized().total()) }
 
 // Returns none if no package meets the needs. A tie goes to the car that's listed first.
 pub fn cheapest(catalog: Catalog, needs: Needs) -> Package? {

@@ -1,6 +1,7 @@
 // The report. Each section is passed to `print` a line at a time, since some can be very long.
 import unicode { Align }
 import ./breakaways { Breakaway }
+import ./breakdown { Breakdown, Part }
 import ./groups
 import ./packages { Package }
 import ./shapley
@@ -12,6 +13,8 @@ pub fn write<E>(street: Street, shared: Split, print: fn(Str) fails E) {
   write_package(split.package_for(street, groups.everyone(street.neighbors.size)), print)
   print("")
   write_bills(street, shared, print)
+  print("")
+  write_breakdown(street, shared, breakdown.of(shared), print)
   print("")
   write_breakaways(street, shared, print)
 }
@@ -49,6 +52,29 @@ fn write_bills<E>(street: Street, shared: Split, print: fn(Str) fails E) {
   print("  A share is what a neighbor adds to the cost, averaged over every order of joining.")
   print("  Shares are rounded down. Leftover cents go, one each, to the shares with the largest")
   print("  fractions of a cent, and a tie goes to the neighbor who is listed first.")
+}
+
+fn write_breakdown<E>(
+  street: Street,
+  shared: Split,
+  breakdowns: [Breakdown],
+  print: fn(Str) fails E,
+) {
+  var rows: List<List<Text>> = [["Neighbor"] + Part.all.map(part => "{part.heading}") + ["Bill"]]
+  for person, neighbor in street.neighbors {
+    parts = breakdowns[person].cents.map(amount => cents(amount))
+    rows.push([Text(neighbor.name)] + parts + [cents(shared.bills[person])])
+  }
+
+  print("WHY THE BILLS DIFFER")
+  write_table(rows, [:left, :right, :right, :right, :right, :right], print)
+  print("")
+  print(
+    "  Each part of the cost is averaged in the same way, and rounded so that each row adds up."
+  )
+  if breakdowns.any(row => row.cents.any(amount => amount < 0)) {
+    print("  A part is negative if a neighbor's joining leads to packages that spend less on it.")
+  }
 }
 
 fn write_breakaways<E>(street: Street, shared: Split, print: fn(Str) fails E) {

@@ -72,3 +72,8 @@ pub fn DrawnStreet.street(self) -> Street {
 
   Street { neighbors, catalog: Catalog { cars, add_ons, bands } }
 }
+
+// A street for which there's always a package.
+pub fn DrawnStreet.served_street(self) -> Street {
+  DrawnStreet { ..self, fallback_price: @fallback_price else 0 }.street()
+}

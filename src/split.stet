@@ -1,15 +1,14 @@
 // Prices every subgroup of a street, and splits the whole street's cost.
-import ./catalog { Money }
 import ./groups { Group }
-import ./packages { Needs, Package }
+import ./packages { Itemized, Needs, Package }
 import ./rounding
 import ./shapley
 import ./street { Neighbor, Street }
 
 pub data Split {
-  costs: List<Int>,    // What each group's cheapest package costs, in cents.
+  costs: List<Itemized>,  // What each group's cheapest package costs.
   shares: List<i128>,  // Each neighbor's exact share, in cents times the number of joining orders.
-  bills: List<Int>,    // What each neighbor pays, in cents.
+  bills: List<Int>,  // What each neighbor pays, in cents.
 }
 
 // No package suits this group, though one suits it without any one of its members.
@@ -36,17 +35,17 @@ pub fn package_for(street: Street, group: Group) -> Package {
 }
 
 // A group's own subgroups have lower numbers, so a failure names no more people than it has to.
-fn price_groups(street: Street) -> List<Int> {
-  var costs: List<Int> = [0]  // With nobody in the group, there's no car.
-  for group in 1..1 << street.neighbors.size { costs.push(package_for(street, group).cost().units) }
+fn price_groups(street: Street) -> List<Itemized> {
+  var costs: List<Itemized> = [Itemized {}]  // With nobody in the group, there's no car.
+  for group in 1..1 << street.neighbors.size { costs.push(package_for(street, group).itemized()) }
   costs
 }
 
 pub fn split(street: Street) -> Split {
   people = street.neighbors.size
   costs = price_groups(street)
-  shares = shapley.added_costs(costs, people)
-  total = costs[groups.everyone(people)]
+  shares = shapley.added_costs(costs.map(cost => cost.total()), people)
+  total = costs[groups.everyone(people)].total()
   bills = rounding.round_to_total(shares, shapley.order_count(people), total)
   Split { costs, shares, bills }
 }

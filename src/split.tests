@@ -49,19 +49,19 @@ test "every group costs what trying every package finds" (drawn: DrawnStreet) {
   if expected.find(none) is some(unserved) {
     expect split(street) fails NoPackage { group: unserved }
   } else {
-    expect split(street).costs == expected.filter_map(cost => cost)
+    expect split(street).costs.map(cost => cost.total()) == expected.filter_map(cost => cost)
   }
 }
 
 test "the bills add up, and none is negative" (drawn: DrawnStreet) {
-  street = DrawnStreet { ..drawn, fallback_price: drawn.fallback_price else 0 }.street()
+  street = drawn.served_street()
   bills = split(street).bills
   expect bills.sum() == cheapest_by_trying_all(street, 2.pow(bills.size) - 1)
   expect bills.all(bill => bill >= 0)
 }
 
 test "neighbors with identical needs have identical shares" (drawn: DrawnStreet) {
-  var street = DrawnStreet { ..drawn, fallback_price: drawn.fallback_price else 0 }.street()
+  var street = drawn.served_street()
   first = street.neighbors[0]
   street.neighbors.push(Neighbor { ..first, name: "twin", features: first.features.reversed() })
   shares = split(street).shares

@@ -1,0 +1,41 @@
+// Splits each bill into what's paid for the car, the add-ons, the insurance and the mileage.
+//
+// A Shapley share of a sum is the sum of the shares of its parts. So each part is averaged over the
+// joining orders as the whole cost is, and a neighbor's parts add up to their exact share.
+import ./packages { Itemized }
+import ./rounding
+import ./shapley
+import ./split { Split }
+
+pub table Part | heading: Str {
+  car          | "Car"
+  add_ons      | "Add-ons"
+  insurance    | "Insurance"
+  mileage      | "Mileage"
+}
+
+pub fn Part.of(self, cost: Itemized) -> Int {
+  match self {
+    :car => cost.car
+    :add_ons => cost.add_ons
+    :insurance => cost.insurance
+    :mileage => cost.mileage
+  }
+}
+
+// One neighbor's parts, in the order of `Part.all`.
+pub data Breakdown {
+  shares: List<i128>,  // Exact, in the same unit as a Split's shares.
+  cents: List<Int>,    // Rounded so that they add up to the bill.
+}
+
+pub fn of(shared: Split) -> List<Breakdown> {
+  people = shared.bills.size
+  by_part =
+    Part.all.map(part => shapley.added_costs(shared.costs.map(cost => part.of(cost)), people))
+  List.filled_by(people, person => {
+    shares = by_part.map(column => column[person])
+    cents = rounding.round_to_total(shares, shapley.order_count(people), shared.bills[person])
+    Breakdown { shares, cents }
+  })
+}
