@@ -26,6 +26,26 @@ WHY THE BILLS DIFFER
 
   Each part of the cost is averaged in the same way, and rounded so that each row adds up.
 
+  Ann (3,000 miles, 7 seats)
+    Pays about 1,870.28 more than in an equal split, above all for the car.
+    Joining first adds 5,370.00: minivan 3,900.00 + low mileage insurance 450.00 + 3,000 miles 1,020.00
+    Joining last adds 4,888.05: minivan instead of estate +1,300.00, tow bar +250.00, mileage +3,338.05
+
+  Ben (2,020 miles, tow bar)
+    Pays about 1,108.79 less than in an equal split, above all for mileage.
+    Joining first adds 3,363.10: estate 2,600.00 + low mileage insurance 450.00 + 2,020 miles 313.10
+    Joining last adds 936.80: tow bar +250.00, mileage +686.80
+
+  Cleo (1,510 miles, risk level 2)
+    Pays about 813.94 less than in an equal split, above all for mileage.
+    Joining first adds 3,581.20: hatchback 1,800.00 + new driver insurance 1,600.00 + 1,510 miles 181.20
+    Joining last adds 1,413.40: new driver insurance +900.00, mileage +513.40
+
+  Dev (9,000 miles)
+    Pays about 52.45 more than in an equal split, above all for mileage.
+    Joining first adds 3,580.00: hatchback 1,800.00 + standard insurance 700.00 + 9,000 miles 1,080.00
+    Joining last adds 3,060.00: mileage +3,060.00
+
 WHO WOULD PAY LESS ALONE
   Ben, Cleo and Dev would pay 6,142.15 instead of 6,402.37, and save 260.22:
     estate 2,600.00 + new driver insurance 1,600.00 + 12,530 miles 1,942.15

@@ -7,11 +7,11 @@ import ./rounding
 import ./shapley
 import ./split { Split }
 
-pub table Part | heading: Str {
-  car          | "Car"
-  add_ons      | "Add-ons"
-  insurance    | "Insurance"
-  mileage      | "Mileage"
+pub table Part | heading: Str | in_sentence: Str {
+  car          | "Car"        | "the car"
+  add_ons      | "Add-ons"    | "add-ons"
+  insurance    | "Insurance"  | "insurance"
+  mileage      | "Mileage"    | "mileage"
 }
 
 pub fn Part.of(self, cost: Itemized) -> Int {

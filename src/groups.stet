@@ -11,6 +11,8 @@ pub type Group = Int where 0 <= it < 1 << max_people
 
 pub fn everyone(people: Headcount) -> Group { (1 << people) - 1 }
 
+pub fn only(person: Person) -> Group { 1 << person }
+
 pub fn has(group: Group, person: Person) -> Bool { ((group >> person) & 1) == 1 }
 
 pub fn members(group: Group, people: Headcount) -> List<Person> {

@@ -2,6 +2,7 @@
 import unicode { Align }
 import ./breakaways { Breakaway }
 import ./breakdown { Breakdown, Part }
+import ./explanation
 import ./groups
 import ./packages { Package }
 import ./shapley
@@ -14,7 +15,13 @@ pub fn write<E>(street: Street, shared: Split, print: fn(Str) fails E) {
   print("")
   write_bills(street, shared, print)
   print("")
-  write_breakdown(street, shared, breakdown.of(shared), print)
+  breakdowns = breakdown.of(shared)
+  write_breakdown(street, shared, breakdowns, print)
+  for person, parts in breakdowns {
+    print("")
+    for line in explanation.of(street, shared, person, parts) { print("  {line}") }
+  }
+
   print("")
   write_breakaways(street, shared, print)
 }
