@@ -1,4 +1,4 @@
-// fair-shares [FILE]
+// fair-shares [--subgroups] [FILE]
 //
 // Exits with 1 if no package suits the neighbors, 2 for a mistake in the command or its input, and
 // 3 if output was lost.
@@ -13,6 +13,7 @@ import ./wording
 // Splits a shared car's costs by what each neighbor adds, averaged over every order of joining.
 data Options {
   file: cli.File?,  // JSON that lists the neighbors, cars, add-ons and insurance (default: stdin)
+  subgroups: Bool,  // also list the cheapest package for every subgroup
 }
 
 Options is cli.Cli { file as "FILE" }
@@ -23,9 +24,12 @@ fn read_street(file: cli.File?) -> Street {
   street.parse(source)
 }
 
-fn print_report(street: Street) {
+fn print_report(street: Street, lists_subgroups: Bool) {
   shared = split.split(street)
-  io.with_stdout(add => report.write(street, shared, line => add("{line}\n")))
+  io.with_stdout(add => {
+    report.write(street, shared, line => add("{line}\n"))
+    if lists_subgroups { report.write_subgroups(street, line => add("{line}\n")) }
+  })
 }
 
 fn no_package_message(street: Street, failure: NoPackage) -> Text {
@@ -47,7 +51,7 @@ fn main() -> u8 {
     }
   }
 
-  print_report(input) catch e {
+  print_report(input, options.subgroups) catch e {
     return match e {
       NoPackage(failure) => report_error(1, no_package_message(input, failure))
       io.Error(failure) => report_error(3, "the output is incomplete: {failure}")

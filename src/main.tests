@@ -23,6 +23,18 @@ test "the example's report, from a file or from standard input" with scenarios {
   })
 }
 
+test "--subgroups adds every subgroup's package, the smallest groups first" with scenarios {
+  with_tool(() => {
+    output = run_command("--subgroups street.json").stdout
+    added = output.strip_prefix(example_report.utf8_lossy()) else panic("the report comes first")
+    lines = added.lines()
+    expect lines.size == 2 + 2 * 15
+    expect lines[8] == "  Dev would pay 3,580.00:"
+    expect lines[9] == "    hatchback 1,800.00 + standard insurance 700.00 + 9,000 miles 1,080.00"
+    expect lines[30] == "  Ann, Ben, Cleo and Dev would pay 11,030.20:"
+  })
+}
+
 // Four neighbors with identical needs, any two of whom could be insured for five cents.
 fn four_alike(price_for_all: Str) -> Text {
   neighbors = ["A", "B", "C", "D"].map(name => `{"miles": 1, "name": "` + name + `"}`).join(",")

@@ -26,6 +26,20 @@ pub fn write<E>(street: Street, shared: Split, print: fn(Str) fails E) {
   write_breakaways(street, shared, print)
 }
 
+// Lists the prices that the shares come from, so that a doubtful neighbor can check them.
+pub fn write_subgroups<E>(street: Street, print: fn(Str) fails E) {
+  people = street.neighbors.size
+  var listed = List.filled_by(groups.everyone(people), at => at + 1)
+  listed.sort_by_int(group => groups.members(group, people).size)
+  print("")
+  print("THE CHEAPEST PACKAGE FOR EACH SUBGROUP")
+  for group in listed {
+    package = split.package_for(street, group)
+    print("  {wording.names(street.neighbors, group)} would pay {money(package.cost())}:")
+    print("    {wording.package(package)}")
+  }
+}
+
 fn write_package<E>(package: Package, print: fn(Str) fails E) {
   car = package.car
   var rows: List<List<Text>> = [["Car", car.name, money(car.price)]]
