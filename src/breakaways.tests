@@ -18,5 +18,5 @@ test "just the groups whose own package costs less than their bills are found" (
 
 test "a group that would pay the same alone isn't found" {
   costs = [0, 5, 7, 12].map(car => Itemized { car })
-  expect find(Split { costs, shares: [10, 14], bills: [5, 7] }) == []
+  expect find(Split(costs, 2)) == []
 }

@@ -23,6 +23,8 @@ pub fn Part.of(self, cost: Itemized) -> Int {
   }
 }
 
+fn Part.of_each(self, costs: [Itemized]) -> List<Int> { costs.map(cost => @of(cost)) }
+
 // One neighbor's parts, in the order of `Part.all`.
 pub data Breakdown {
   shares: List<i128>,  // Exact, in the same unit as a Split's shares.
@@ -30,12 +32,29 @@ pub data Breakdown {
 }
 
 pub fn of(shared: Split) -> List<Breakdown> {
+  claim result.size == shared.bills.size
+  claim every person, row in result { row.cents.sum() == shared.bills[person] }
+
   people = shared.bills.size
-  by_part =
-    Part.all.map(part => shapley.added_costs(shared.costs.map(cost => part.of(cost)), people))
-  List.filled_by(people, person => {
+  by_part = Part.all.map(part => shapley.added_costs(part.of_each(shared.costs), people))
+  var rows = List<Breakdown>()
+  for person, bill in shared.bills {
     shares = by_part.map(column => column[person])
-    cents = rounding.round_to_total(shares, shapley.order_count(people), shared.bills[person])
-    Breakdown { shares, cents }
-  })
+    proof shapley.parts_add_up(
+      split.totals(shared.costs),
+      Part.car.of_each(shared.costs),
+      Part.add_ons.of_each(shared.costs),
+      Part.insurance.of_each(shared.costs),
+      Part.mileage.of_each(shared.costs),
+      person,
+      people,
+      shared.costs.size,
+    )
+    prove shares.sum() == shares[0] + shares[1] + shares[2] + shares[3]
+    prove shares.sum() == shared.shares[person]
+    cents = rounding.round_to_total(shares, shapley.order_count(people), bill)
+    rows.push(Breakdown { shares, cents })
+  }
+
+  rows
 }

@@ -18,7 +18,7 @@ test "a neighbor whose car has a feature built in saves the add-on that another 
     Itemized { car: 200, insurance: 10, mileage: 16 },
   ]
 
-  rows = of(Split { costs, shares: [2 * 71, 2 * 155], bills: [71, 155] })
+  rows = of(Split(costs, 2))
   expect rows[0].cents == [50, 10, 5, 6]
   expect rows[1].cents == [150, -10, 5, 10]
 }

@@ -15,13 +15,43 @@ pub fn only(person: Person) -> Group { 1 << person }
 
 pub fn has(group: Group, person: Person) -> Bool { ((group >> person) & 1) == 1 }
 
+// `has`, for any numbers.
+pub spec fn is_member(group: Int, person: Int) -> Bool {
+  0 <= group < 1 << max_people and 0 <= person < max_people and has(group, person)
+}
+
+// How many of the first `people` are members.
+pub spec fn size_of(group: Int, people: Int) -> Int {
+  claim 0 <= result <= max(people, 0)
+
+  if people <= 0 {
+    0
+  } else {
+    size_of(group, people - 1) + Int(is_member(group, people - 1))
+  }
+}
+
 pub fn members(group: Group, people: Headcount) -> List<Person> {
+  claim result.size == size_of(group, people)
+
   var found = List<Person>()
   for person in 0..people {
+    invariant found.size == size_of(group, person)
+
     if has(group, person) { found.push(person) }
   }
 
   found
+}
+
+pub proof fn sizes_at_the_ends(group: Group, people: Int) {
+  require 0 <= people <= max_people
+
+  spec low_bits = (1 << people) - 1
+  claim (size_of(group, people) == 0) == ((group & low_bits) == 0)
+  claim (size_of(group, people) == people) == ((group & low_bits) == low_bits)
+
+  if people > 0 { sizes_at_the_ends(group, people - 1) }
 }
 
 expect members(0, 3) == []

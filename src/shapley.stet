@@ -1,12 +1,53 @@
 // Shapley shares: what each person adds to the cost, averaged over every order of joining.
-import ./groups { Headcount }
+part proofs/shapley
+
+import ./groups { Group, Headcount, Person, is_member, size_of }
+
+pub spec fn factorial(n: Int) -> Int {
+  claim result >= 1
+
+  if n <= 0 { 1 } else { n * factorial(n - 1) }
+}
+
+spec fn orders_after(size: Int, people: Int) -> Int {
+  if 0 <= size < people { factorial(size) * factorial(people - 1 - size) } else { 0 }
+}
+
+// How many times a group's cost counts toward a person, over all joining orders.
+spec fn weight(group: Int, person: Int, people: Int) -> Int {
+  size = size_of(group, people)
+  if is_member(group, person) {
+    orders_after(size - 1, people)
+  } else {
+    -orders_after(size, people)
+  }
+}
+
+spec fn term(costs: [Int], group: Int, person: Int, people: Int) -> Int {
+  (costs.get(group) else 0) * weight(group, person, people)
+}
+
+spec fn terms(costs: [Int], done: Int, person: Int, people: Int) -> Int {
+  range_list(0, done).sum(group => term(costs, group, person, people))
+}
+
+// Shapley's formula, times the number of joining orders.
+pub spec fn added_cost(costs: [Int], person: Int, people: Int) -> Int {
+  terms(costs, costs.size, person, people)
+}
 
 // The number of orders in which some people can join, which is their factorial.
 pub fn order_count(people: Int) -> Int {
   require 0 <= people <= groups.max_people
+  claim result == factorial(people)
 
   var count = 1
-  for factor in 1..=people { count *= factor }
+  for factor in 1..=people {
+    invariant count == factorial(factor - 1)
+
+    count *= factor
+  }
+
   count
 }
 
@@ -18,13 +59,22 @@ pub fn order_count(people: Int) -> Int {
 // an outsider for each order in which that outsider is the next to join it.
 pub fn added_costs(costs: [Int], people: Headcount) -> List<i128> {
   require costs.size == 1 << people
+  claim result.size == people
+  claim every person, total in result { total == added_cost(costs, person, people) }
 
   var totals = List.filled(people, i128(0))
   for group, cost in costs {
+    invariant every at, total in totals { total == terms(costs, group, at, people) }
+
+    spec before = totals
     size = groups.members(group, people).size
     for_member = i128(cost) * orders_joining_after(size - 1, people)
     for_outsider = -i128(cost) * orders_joining_after(size, people)
     for person in 0..people {
+      invariant every at, total in totals {
+        total == before[at] + if at < person { term(costs, group, at, people) } else { 0 }
+      }
+
       totals[person] += if groups.has(group, person) { for_member } else { for_outsider }
     }
   }
@@ -34,5 +84,7 @@ pub fn added_costs(costs: [Int], people: Headcount) -> List<i128> {
 
 // The number of orders in which a given person joins right after a given group of `size` others.
 fn orders_joining_after(size: Int, people: Headcount) -> Int {
+  claim result == orders_after(size, people)
+
   if 0 <= size < people { order_count(size) * order_count(people - 1 - size) } else { 0 }
 }

@@ -1,14 +1,43 @@
 // Prices every subgroup of a street, and splits the whole street's cost.
-import ./groups { Group }
+import ./groups { Group, Headcount }
 import ./packages { Itemized, Needs, Package }
 import ./rounding
 import ./shapley
 import ./street { Neighbor, Street }
 
-pub data Split {
-  costs: List<Itemized>,  // What each group's cheapest package costs.
-  shares: List<i128>,  // Each neighbor's exact share, in cents times the number of joining orders.
-  bills: List<Int>,  // What each neighbor pays, in cents.
+pub type Split {
+  // What each group's cheapest package costs.
+  pub readonly costs: List<Itemized>,
+  // Each neighbor's exact share, in cents times the number of joining orders.
+  pub readonly shares: List<i128>,
+  // What each neighbor pays, in cents.
+  pub readonly bills: List<Int>,
+}
+  claim 1 <= @bills.size <= groups.max_people
+  claim @shares.size == @bills.size and @costs.size == 1 << @bills.size
+  claim every person, share in @shares {
+    share == shapley.added_cost(totals(@costs), person, @bills.size)
+  }
+
+  // The bills add up to what the whole street's package costs.
+  claim @bills.sum() == totals(@costs)[@costs.size - 1]
+  claim rounding.follows_rule(@shares, shapley.factorial(@bills.size), @bills)
+
+pub spec fn totals(costs: [Itemized]) -> [Int] {
+  costs.map(cost => cost.car + cost.add_ons + cost.insurance + cost.mileage)
+}
+
+pub fn Split.new(take costs: List<Itemized>, people: Headcount) -> Split {
+  require costs.size == 1 << people, costs[0] == Itemized {}
+  claim result.costs == old costs and result.bills.size == people
+
+  cents = costs.map(cost => cost.total())
+  prove cents == totals(costs)
+  shares = shapley.added_costs(cents, people)
+  proof shapley.shares_add_up(cents, people, shares)
+  total = cents[groups.everyone(people)]
+  bills = rounding.round_to_total(shares, shapley.order_count(people), total)
+  Split { costs, shares, bills }
 }
 
 // No package suits this group, though one suits it without any one of its members.
@@ -41,11 +70,4 @@ fn price_groups(street: Street) -> List<Itemized> {
   costs
 }
 
-pub fn split(street: Street) -> Split {
-  people = street.neighbors.size
-  costs = price_groups(street)
-  shares = shapley.added_costs(costs.map(cost => cost.total()), people)
-  total = costs[groups.everyone(people)].total()
-  bills = rounding.round_to_total(shares, shapley.order_count(people), total)
-  Split { costs, shares, bills }
-}
+pub fn split(street: Street) -> Split { Split(price_groups(street), street.neighbors.size) }
