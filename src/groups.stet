@@ -31,6 +31,12 @@ pub spec fn size_of(group: Int, people: Int) -> Int {
   }
 }
 
+pub spec fn joined_by(group: Group, person: Int) -> Group {
+  if 0 <= person < max_people { group | (1 << person) } else { group }
+}
+
+pub spec fn includes(group: Group, part: Group) -> Bool { (group & part) == part }
+
 pub fn members(group: Group, people: Headcount) -> List<Person> {
   claim result.size == size_of(group, people)
 
@@ -42,6 +48,24 @@ pub fn members(group: Group, people: Headcount) -> List<Person> {
   }
 
   found
+}
+
+pub proof fn joining_adds_one(group: Group, person: Person, people: Int) {
+  require 0 <= people <= max_people, not is_member(group, person)
+  claim size_of(joined_by(group, person), people) == size_of(group, people) + Int(person < people)
+
+  if people > 0 { joining_adds_one(group, person, people - 1) }
+}
+
+pub proof fn a_part_is_smaller(group: Group, part: Group, people: Int) {
+  require 0 <= people <= max_people, includes(group, part)
+
+  spec low_bits = (1 << people) - 1
+  claim size_of(part, people) <= size_of(group, people)
+  claim (size_of(part, people) == size_of(group, people))
+    == ((part & low_bits) == (group & low_bits))
+
+  if people > 0 { a_part_is_smaller(group, part, people - 1) }
 }
 
 pub proof fn sizes_at_the_ends(group: Group, people: Int) {

@@ -1,13 +1,40 @@
 // Shapley shares: what each person adds to the cost, averaged over every order of joining.
-part proofs/shapley
+part proofs/orders, proofs/shapley
 
-import ./groups { Group, Headcount, Person, is_member, size_of }
+import ./groups { Group, Headcount, Person, includes, is_member, joined_by, size_of }
 
 pub spec fn factorial(n: Int) -> Int {
   claim result >= 1
 
   if n <= 0 { 1 } else { n * factorial(n - 1) }
 }
+
+// The definition of a share, before it's divided by the number of orders. `joined` have joined
+// already, and `waiting` people, including `person`, are still to come. This totals what `person`
+// adds to the cost over every order in which they could.
+pub spec fn added_in_all_orders(
+  costs: [Int],
+  people: Int,
+  person: Int,
+  joined: Group,
+  waiting: Int,
+) -> Int {
+  decreases waiting
+
+  if waiting <= 0 { return 0 }
+  range_list(0, people).sum(next => {
+    if is_member(joined, next) {
+      0
+    } else if next == person {
+      // However the others follow, the person has added the same amount.
+      (cost_of(costs, joined_by(joined, next)) - cost_of(costs, joined)) * factorial(waiting - 1)
+    } else {
+      added_in_all_orders(costs, people, person, joined_by(joined, next), waiting - 1)
+    }
+  })
+}
+
+pub spec fn cost_of(costs: [Int], group: Int) -> Int { costs.get(group) else 0 }
 
 spec fn orders_after(size: Int, people: Int) -> Int {
   if 0 <= size < people { factorial(size) * factorial(people - 1 - size) } else { 0 }
@@ -24,7 +51,7 @@ spec fn weight(group: Int, person: Int, people: Int) -> Int {
 }
 
 spec fn term(costs: [Int], group: Int, person: Int, people: Int) -> Int {
-  (costs.get(group) else 0) * weight(group, person, people)
+  cost_of(costs, group) * weight(group, person, people)
 }
 
 spec fn terms(costs: [Int], done: Int, person: Int, people: Int) -> Int {
@@ -61,6 +88,11 @@ pub fn added_costs(costs: [Int], people: Headcount) -> List<i128> {
   require costs.size == 1 << people
   claim result.size == people
   claim every person, total in result { total == added_cost(costs, person, people) }
+  claim every person, total in result {
+    total == added_in_all_orders(costs, people, person, 0, people)
+  } by {
+    formula_covers_all_orders(costs, people, person)
+  }
 
   var totals = List.filled(people, i128(0))
   for group, cost in costs {

@@ -19,6 +19,11 @@ pub type Split {
     share == shapley.added_cost(totals(@costs), person, @bills.size)
   }
 
+  // A share is what its neighbor adds, over every order of joining.
+  claim every person, share in @shares {
+    share == shapley.added_in_all_orders(totals(@costs), @bills.size, person, 0, @bills.size)
+  }
+
   // The bills add up to what the whole street's package costs.
   claim @bills.sum() == totals(@costs)[@costs.size - 1]
   claim rounding.follows_rule(@shares, shapley.factorial(@bills.size), @bills)
