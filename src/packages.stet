@@ -1,4 +1,6 @@
 // Finds the cheapest package that meets a set of needs.
+part proofs/packages
+
 import ./catalog { AddOn, Band, Car, Catalog, Miles, Money, Name, Risk, Seats }
 
 // What one neighbor needs, or several together.
@@ -13,6 +15,8 @@ pub data Itemized { car: Int = 0, add_ons: Int = 0, insurance: Int = 0, mileage:
 pub fn Itemized.total(self) -> Int { @car + @add_ons + @insurance + @mileage }
 
 pub fn Package.itemized(self) -> Itemized {
+  claim result.car + result.add_ons + result.insurance + result.mileage == price(self)
+
   Itemized {
     car: @car.price.units,
     add_ons: @add_ons.sum(add_on => add_on.price.units),
@@ -21,12 +25,62 @@ pub fn Package.itemized(self) -> Itemized {
   }
 }
 
-pub fn Package.cost(self) -> Money { Money.units(@itemized().total()) }
+pub fn Package.cost(self) -> Money {
+  claim result.units == price(self)
+
+  Money.units(@itemized().total())
+}
+
+// The spec functions below say what the search has to find, and share no code with it.
+pub spec fn is_adequate(package: Package, catalog: Catalog, needs: Needs) -> Bool {
+  catalog.cars.has(package.car)
+    and package.car.seats >= needs.seats
+    and package.miles == needs.miles
+    and band_suits(package.band, package.car, catalog.bands, needs)
+    and add_ons_suit(package.add_ons, package.car, catalog.add_ons, needs.features)
+}
+
+spec fn band_suits(band: Band, car: Car, on_offer: [Band], needs: Needs) -> Bool {
+  on_offer.has(band)
+    and is_for(band.cars, car)
+    and band.max_risk >= needs.risk
+    and not (band.max_miles is some(limit) and needs.miles > limit)
+}
+
+spec fn add_ons_suit(add_ons: [AddOn], car: Car, on_offer: [AddOn], features: [Name]) -> Bool {
+  (every add_on in add_ons { on_offer.has(add_on) and is_for(add_on.cars, car) })
+    and every feature in features {
+      car.features.has(feature) or any add_on in add_ons { add_on.name == feature }
+    }
+}
+
+spec fn is_for(cars: List<Text>?, car: Car) -> Bool {
+  not (cars is some(names) and not names.has(car.name))
+}
+
+pub spec fn price(package: Package) -> Int {
+  mileage = (2 * package.car.per_mile.units * package.miles + 100) / 200
+  package.car.price.units + add_ons_price(package.add_ons) + package.band.price.units + mileage
+}
+
+spec fn add_ons_price(add_ons: [AddOn]) -> Int { add_ons.sum(add_on => add_on.price.units) }
 
 // Returns none if no package meets the needs. A tie goes to the car that's listed first.
 pub fn cheapest(catalog: Catalog, needs: Needs) -> Package? {
+  claim if result is some(found) { is_adequate(found, catalog, needs) }
+  claim every other: Package {
+    if is_adequate(other, catalog, needs) { result is some(found) and price(found) <= price(other) }
+  }
+
   var best: Package? = none
-  for car in catalog.cars {
+  for at, car in catalog.cars {
+    invariant if best is some(found) { is_adequate(found, catalog, needs) }
+    invariant every other: Package {
+      if is_adequate(other, catalog, needs) and catalog.cars[..at].has(other.car) {
+        best is some(found) and price(found) <= price(other)
+      }
+    }
+
     package = cheapest_with(car, catalog, needs) else continue
     if best is some(rival) and rival.cost() <= package.cost() { continue }
     best = package
@@ -37,6 +91,14 @@ pub fn cheapest(catalog: Catalog, needs: Needs) -> Package? {
 
 // Once the car is chosen, the band and each add-on can be chosen without regard to the others.
 fn cheapest_with(car: Car, catalog: Catalog, needs: Needs) -> Package? {
+  proved require catalog.cars.has(car)
+  claim if result is some(found) { is_adequate(found, catalog, needs) }
+  claim every other: Package {
+    if is_adequate(other, catalog, needs) and other.car == car {
+      result is some(found) and price(found) <= price(other)
+    }
+  }
+
   if car.seats < needs.seats { return none }
   band = try cheapest_band(car, catalog.bands, needs)
   add_ons = try cheapest_add_ons(car, catalog.add_ons, needs.features)
@@ -44,22 +106,59 @@ fn cheapest_with(car: Car, catalog: Catalog, needs: Needs) -> Package? {
 }
 
 fn cheapest_band(car: Car, bands: [Band], needs: Needs) -> Band? {
+  claim if result is some(found) { band_suits(found, car, bands, needs) }
+  claim every other in bands {
+    if band_suits(other, car, bands, needs) { result is some(found) and found.price <= other.price }
+  }
+
   bands
     .filter(band => band.allows(needs.risk, needs.miles) and band.insures(car))
     .min_by(band => band.price)
 }
 
 fn cheapest_add_ons(car: Car, on_offer: [AddOn], features: [Name]) -> List<AddOn>? {
+  claim if result is some(found) { add_ons_suit(found, car, on_offer, features) }
+  claim every other: List<AddOn> {
+    if add_ons_suit(other, car, on_offer, features) {
+      result is some(found) and add_ons_price(found) <= add_ons_price(other)
+    }
+  }
+
   var chosen = List<AddOn>()
-  for feature in features {
+  for at, feature in features {
+    invariant add_ons_suit(chosen, car, on_offer, features[..at])
+    invariant has_distinct_names(chosen)
+    invariant every add_on in chosen {
+      features.has(add_on.name)
+        and not car.features.has(add_on.name)
+        and is_best_offer(add_on, car, on_offer)
+    }
+
     if car.features.has(feature) or chosen.any(add_on => add_on.name == feature) { continue }
     chosen.push(try cheapest_add_on(car, on_offer, feature))
+  }
+
+  prove every other: List<AddOn> {
+    if add_ons_suit(other, car, on_offer, features) {
+      add_ons_price(chosen) <= add_ons_price(other)
+    }
+  } by {
+    if add_ons_suit(other, car, on_offer, features) { each_cheaper_is_cheaper(chosen, other) }
   }
 
   chosen
 }
 
 fn cheapest_add_on(car: Car, on_offer: [AddOn], feature: Name) -> AddOn? {
+  claim if result is some(found) {
+    on_offer.has(found)
+      and found.name == feature
+      and is_for(found.cars, car)
+      and is_best_offer(found, car, on_offer)
+  } else {
+    every other in on_offer { not (other.name == feature and is_for(other.cars, car)) }
+  }
+
   on_offer
     .filter(add_on => add_on.name == feature and add_on.fits(car))
     .min_by(add_on => add_on.price)
