@@ -78,6 +78,13 @@ pub proof fn sizes_at_the_ends(group: Group, people: Int) {
   if people > 0 { sizes_at_the_ends(group, people - 1) }
 }
 
+pub proof fn has_a_member(group: Group, people: Int) {
+  require 0 <= people <= max_people, 0 < group < 1 << people
+  claim any person in 0..people { is_member(group, person) }
+
+  if not is_member(group, people - 1) { has_a_member(group, people - 1) }
+}
+
 expect members(0, 3) == []
 expect members(0b101, 3) == [0, 2]
 expect members(everyone(max_people), max_people).size == max_people

@@ -1,6 +1,7 @@
 // Prices every subgroup of a street, and splits the whole street's cost.
-import ./groups { Group, Headcount }
-import ./packages { Itemized, Needs, Package }
+import ./catalog { Name }
+import ./groups { Group, Headcount, is_member }
+import ./packages { Itemized, Needs, Package, is_adequate, price }
 import ./rounding
 import ./shapley
 import ./street { Neighbor, Street }
@@ -48,31 +49,135 @@ pub fn Split.new(take costs: List<Itemized>, people: Headcount) -> Split {
 // No package suits this group, though one suits it without any one of its members.
 pub data NoPackage { group: Group }
 
+spec fn miles_of(neighbors: [Neighbor], group: Int) -> Int {
+  claim result >= 0
+
+  last = neighbors.last() else return 0
+  earlier = neighbors[..neighbors.size - 1]
+  miles_of(earlier, group) + if is_member(group, earlier.size) { last.miles } else { 0 }
+}
+
+// The package covers the group's miles, and suits each member.
+pub spec fn serves(package: Package, street: Street, group: Int) -> Bool {
+  package.miles == miles_of(street.neighbors, group)
+    and every person, neighbor in street.neighbors {
+      if is_member(group, person) {
+        Neighbor { seats, risk, features, .. } = neighbor
+        is_adequate(package, street.catalog, Needs { seats, miles: package.miles, risk, features })
+      }
+    }
+}
+
+pub spec fn is_lowest_cost(cost: Int, street: Street, group: Int) -> Bool {
+  (any package: Package { serves(package, street, group) and price(package) == cost })
+    and every package: Package {
+      if serves(package, street, group) { cost <= price(package) }
+    }
+}
+
+pub spec fn prices_every_group(costs: [Int], street: Street) -> Bool {
+  costs.size == 1 << street.neighbors.size
+    and costs[0] == 0
+    and every group in 1..costs.size { is_lowest_cost(costs[group], street, group) }
+}
+
+spec fn has_unserved_group(street: Street) -> Bool {
+  any group in 1..1 << street.neighbors.size {
+    every package: Package { not serves(package, street, group) }
+  }
+}
+
+// The least that meets the needs of each member among `neighbors`.
+spec fn is_combined(needs: Needs, neighbors: [Neighbor], group: Group) -> Bool {
+  needs.miles == miles_of(neighbors, group)
+    and every person, neighbor in neighbors {
+      if is_member(group, person) {
+        neighbor.seats <= needs.seats
+          and neighbor.risk <= needs.risk
+          and every feature in neighbor.features { needs.features.has(feature) }
+      }
+    }
+    and (needs.seats == 1 or any person, neighbor in neighbors {
+      is_member(group, person) and neighbor.seats == needs.seats
+    })
+    and (needs.risk == 0 or any person, neighbor in neighbors {
+      is_member(group, person) and neighbor.risk == needs.risk
+    })
+    and every feature in needs.features {
+      any person, neighbor in neighbors {
+        is_member(group, person) and neighbor.features.has(feature)
+      }
+    }
+}
+
 // A group takes turns with the car, so only its miles add up.
 pub fn needs_of(neighbors: [Neighbor], group: Group) -> Needs {
+  claim is_combined(result, neighbors, group)
+
   var needs = Needs { seats: 1, miles: 0, risk: 0, features: [] }
   for person, neighbor in neighbors {
+    invariant is_combined(needs, neighbors[..person], group)
+
     if not groups.has(group, person) { continue }
     needs.seats = max(needs.seats, neighbor.seats)
     needs.miles += neighbor.miles
     needs.risk = max(needs.risk, neighbor.risk)
-    for feature in neighbor.features { needs.features.push_unique(feature) }
+    spec before = needs.features
+    for at, feature in neighbor.features {
+      invariant every name: Name {
+        needs.features.has(name) == (before.has(name) or neighbor.features[..at].has(name))
+      }
+
+      needs.features.push_unique(feature)
+    }
   }
 
   needs
 }
 
 pub fn package_for(street: Street, group: Group) -> Package {
-  require group != 0
+  require 0 < group < 1 << street.neighbors.size
+  claim if succeeds { serves(result, street, group) }
+  claim every other: Package {
+    if serves(other, street, group) { succeeds and price(result) <= price(other) }
+  }
 
-  packages.cheapest(street.catalog, needs_of(street.neighbors, group)) else fail NoPackage { group }
+  needs = needs_of(street.neighbors, group)
+  proof groups.has_a_member(group, street.neighbors.size)
+  prove every package: Package {
+    serves(package, street, group) == is_adequate(package, street.catalog, needs)
+  }
+
+  packages.cheapest(street.catalog, needs) else fail NoPackage { group }
 }
 
 // A group's own subgroups have lower numbers, so a failure names no more people than it has to.
 fn price_groups(street: Street) -> List<Itemized> {
+  claim if succeeds {
+    prices_every_group(totals(result), street)
+  } else {
+    has_unserved_group(street)
+  }
+
   var costs: List<Itemized> = [Itemized {}]  // With nobody in the group, there's no car.
-  for group in 1..1 << street.neighbors.size { costs.push(package_for(street, group).itemized()) }
+  for group in 1..1 << street.neighbors.size {
+    invariant costs.size == group and costs[0] == Itemized {}
+    invariant every done in 1..group { is_lowest_cost(totals(costs)[done], street, done) }
+
+    costs.push(package_for(street, group).itemized())
+  }
+
   costs
 }
 
-pub fn split(street: Street) -> Split { Split(price_groups(street), street.neighbors.size) }
+pub fn split(street: Street) -> Split {
+  claim if succeeds {
+    prices_every_group(totals(result.costs), street)
+  } else {
+    has_unserved_group(street)
+  }
+
+  claim if succeeds { result.bills.size == street.neighbors.size }
+
+  Split(price_groups(street), street.neighbors.size)
+}

@@ -10,7 +10,7 @@ fn picked<T: Copy>(items: [T], bits: Int) -> List<T> {
   found
 }
 
-fn is_adequate(car: Car, add_ons: [AddOn], band: Band, members: [Neighbor]) -> Bool {
+fn suits_everyone(car: Car, add_ons: [AddOn], band: Band, members: [Neighbor]) -> Bool {
   equipment = car.features + add_ons.map(add_on => add_on.name)
   if band.cars is some(names) and not names.has(car.name) { return false }
   if add_ons.any(add_on => add_on.cars is some(names) and not names.has(car.name)) { return false }
@@ -33,7 +33,7 @@ fn cheapest_by_trying_all(street: Street, group: Int) -> Int? {
     for band in street.catalog.bands {
       for choice in 0..2.pow(street.catalog.add_ons.size) {
         add_ons = picked(street.catalog.add_ons, choice)
-        if not is_adequate(car, add_ons, band, members) { continue }
+        if not suits_everyone(car, add_ons, band, members) { continue }
         extras = add_ons.sum(add_on => add_on.price.units)
         costs.push(car.price.units + extras + band.price.units + mileage)
       }
