@@ -1,5 +1,5 @@
 // Shapley shares: what each person adds to the cost, averaged over every order of joining.
-part proofs/orders, proofs/shapley
+part proofs/fairness, proofs/orders, proofs/shapley
 
 import ./groups { Group, Headcount, Person, includes, is_member, joined_by, size_of }
 
@@ -35,6 +35,23 @@ pub spec fn added_in_all_orders(
 }
 
 pub spec fn cost_of(costs: [Int], group: Int) -> Int { costs.get(group) else 0 }
+
+// Whichever of the two joins a group that has neither, the cost is the same.
+pub spec fn are_interchangeable(costs: [Int], a: Int, b: Int) -> Bool {
+  every group: Group {
+    if group < costs.size and not is_member(group, a) and not is_member(group, b) {
+      cost_of(costs, joined_by(group, a)) == cost_of(costs, joined_by(group, b))
+    }
+  }
+}
+
+pub spec fn never_lowers_cost(costs: [Int], person: Int) -> Bool {
+  every group: Group {
+    if group < costs.size {
+      cost_of(costs, group) <= cost_of(costs, joined_by(group, person))
+    }
+  }
+}
 
 spec fn orders_after(size: Int, people: Int) -> Int {
   if 0 <= size < people { factorial(size) * factorial(people - 1 - size) } else { 0 }

@@ -1,6 +1,8 @@
 // Prices every subgroup of a street, and splits the whole street's cost.
+part proofs/split
+
 import ./catalog { Name }
-import ./groups { Group, Headcount, is_member }
+import ./groups { Group, Headcount, Person, is_member, joined_by }
 import ./packages { Itemized, Needs, Package, is_adequate, price }
 import ./rounding
 import ./shapley
@@ -79,6 +81,15 @@ pub spec fn prices_every_group(costs: [Int], street: Street) -> Bool {
   costs.size == 1 << street.neighbors.size
     and costs[0] == 0
     and every group in 1..costs.size { is_lowest_cost(costs[group], street, group) }
+}
+
+// Features may be listed in any order.
+pub spec fn have_identical_needs(a: Neighbor, b: Neighbor) -> Bool {
+  a.seats == b.seats
+    and a.miles == b.miles
+    and a.risk == b.risk
+    and (every feature in a.features { b.features.has(feature) })
+    and every feature in b.features { a.features.has(feature) }
 }
 
 spec fn has_unserved_group(street: Street) -> Bool {
@@ -178,6 +189,19 @@ pub fn split(street: Street) -> Split {
   }
 
   claim if succeeds { result.bills.size == street.neighbors.size }
+  claim if succeeds {
+    every bill in result.bills { bill >= 0 }
+  }
 
-  Split(price_groups(street), street.neighbors.size)
+  claim if succeeds {
+    every a, first in street.neighbors {
+      every b, second in street.neighbors {
+        if have_identical_needs(first, second) { result.shares[a] == result.shares[b] }
+      }
+    }
+  }
+
+  shared = Split(price_groups(street), street.neighbors.size)
+  proof shares_are_fair(street, totals(shared.costs))
+  shared
 }
