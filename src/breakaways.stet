@@ -1,5 +1,5 @@
 // Finds the subgroups that would pay less on their own.
-import ./groups { Group }
+import ./groups { Group, is_member }
 import ./shapley
 import ./split { Split }
 
@@ -8,8 +8,28 @@ pub data Breakaway {
   saving: Int,  // Its members' bills less the cost of its own cheapest package, in cents.
 }
 
+spec fn owed_by(group: Int, bills: [Int]) -> Int {
+  range_list(0, bills.size).sum(person => if is_member(group, person) { bills[person] } else { 0 })
+}
+
+spec fn saving_of(group: Int, shared: Split) -> Int {
+  owed_by(group, shared.bills) - shapley.cost_of(split.totals(shared.costs), group)
+}
+
 // The largest saving comes first.
 pub fn find(shared: Split) -> List<Breakaway> {
+  claim every breakaway in result {
+    0 < breakaway.group < shared.costs.size
+      and breakaway.saving == saving_of(breakaway.group, shared)
+      and breakaway.saving > 0
+  }
+
+  claim every group in 1..shared.costs.size {
+    if saving_of(group, shared) > 0 {
+      any breakaway in result { breakaway.group == group }
+    }
+  }
+
   var found = List<Breakaway>()
   for group in 1..shared.costs.size {
     saving = billed(shared.bills, group) - shared.costs[group].total()
@@ -21,7 +41,14 @@ pub fn find(shared: Split) -> List<Breakaway> {
 }
 
 pub fn billed(bills: [Int], group: Group) -> Int {
-  groups.members(group, bills.size).sum(person => bills[person])
+  claim result == owed_by(group, bills)
+
+  var total = 0
+  for person, bill in bills {
+    if groups.has(group, person) { total += bill }
+  }
+
+  total
 }
 
 // Returns true if the group would save nothing if it paid its exact shares.
