@@ -11,7 +11,7 @@ import ./wording { cents, money }
 pub fn of(street: Street, shared: Split, person: Person, parts: Breakdown) -> List<Text> {
   alone = groups.only(person)
   everyone = groups.everyone(street.neighbors.size)
-  own = split.package_for(street, alone)
+  own = split.known_package(street, alone)
   needs = wording.needs(split.needs_of(street.neighbors, alone))
   var lines: List<Text> = [
     "{street.neighbors[person].name} ({needs})",
@@ -20,8 +20,8 @@ pub fn of(street: Street, shared: Split, person: Person, parts: Breakdown) -> Li
   ]
 
   if alone != everyone {
-    before = split.package_for(street, everyone - alone)
-    lines.push("  Joining last adds {change(before, split.package_for(street, everyone))}")
+    before = split.known_package(street, everyone - alone)
+    lines.push("  Joining last adds {change(before, split.known_package(street, everyone))}")
   }
 
   lines

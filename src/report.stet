@@ -11,7 +11,7 @@ import ./street { Street }
 import ./wording { cents, money }
 
 pub fn write<E>(street: Street, shared: Split, print: fn(Str) fails E) {
-  write_package(split.package_for(street, groups.everyone(street.neighbors.size)), print)
+  write_package(split.known_package(street, groups.everyone(street.neighbors.size)), print)
   print("")
   write_bills(street, shared, print)
   print("")
@@ -34,7 +34,7 @@ pub fn write_subgroups<E>(street: Street, print: fn(Str) fails E) {
   print("")
   print("THE CHEAPEST PACKAGE FOR EACH SUBGROUP")
   for group in listed {
-    package = split.package_for(street, group)
+    package = split.known_package(street, group)
     print("  {wording.names(street.neighbors, group)} would pay {money(package.cost())}:")
     print("    {wording.package(package)}")
   }
@@ -106,7 +106,7 @@ fn write_breakaways<E>(street: Street, shared: Split, print: fn(Str) fails E) {
   }
 
   for breakaway in found {
-    package = split.package_for(street, breakaway.group)
+    package = split.known_package(street, breakaway.group)
     print("  {breakaway_headline(street, shared, breakaway, package)}")
     print("    {wording.package(package)}")
   }

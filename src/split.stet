@@ -162,6 +162,11 @@ pub fn package_for(street: Street, group: Group) -> Package {
   packages.cheapest(street.catalog, needs) else fail NoPackage { group }
 }
 
+// For a street that has been split already, which shows that every group has a package.
+pub fn known_package(street: Street, group: Group) -> Package {
+  package_for(street, group) catch _ { panic("the split found a package for every group") }
+}
+
 // A group's own subgroups have lower numbers, so a failure names no more people than it has to.
 fn price_groups(street: Street) -> List<Itemized> {
   claim if succeeds {
