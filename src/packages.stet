@@ -73,14 +73,7 @@ pub fn cheapest(catalog: Catalog, needs: Needs) -> Package? {
   }
 
   var best: Package? = none
-  for at, car in catalog.cars {
-    invariant if best is some(found) { is_adequate(found, catalog, needs) }
-    invariant every other: Package {
-      if is_adequate(other, catalog, needs) and catalog.cars[..at].has(other.car) {
-        best is some(found) and price(found) <= price(other)
-      }
-    }
-
+  for car in catalog.cars {
     package = cheapest_with(car, catalog, needs) else continue
     if best is some(rival) and rival.cost() <= package.cost() { continue }
     best = package
@@ -125,9 +118,7 @@ fn cheapest_add_ons(car: Car, on_offer: [AddOn], features: [Name]) -> List<AddOn
   }
 
   var chosen = List<AddOn>()
-  for at, feature in features {
-    invariant add_ons_suit(chosen, car, on_offer, features[..at])
-    invariant has_distinct_names(chosen)
+  for feature in features {
     invariant every add_on in chosen {
       features.has(add_on.name)
         and not car.features.has(add_on.name)

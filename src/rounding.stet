@@ -57,7 +57,7 @@ pub fn round_to_total(numerators: [i128], denominator: Int, total: Int) -> List<
 
     prove lost.sum() > 0
     next = lost.find_max_by(amount => amount) else panic("a cent is left over, so there's a share")
-    prove lost[next] > 0
+    prove lost[next] > 0  // So no share gets a second cent, and an exact one gets none.
     cents[next] += 1
     lost[next] -= denominator
   }

@@ -86,12 +86,7 @@ pub fn order_count(people: Int) -> Int {
   claim result == factorial(people)
 
   var count = 1
-  for factor in 1..=people {
-    invariant count == factorial(factor - 1)
-
-    count *= factor
-  }
-
+  for factor in 1..=people { count *= factor }
   count
 }
 

@@ -155,6 +155,8 @@ pub fn package_for(street: Street, group: Group) -> Package {
 
   needs = needs_of(street.neighbors, group)
   proof groups.has_a_member(group, street.neighbors.size)
+
+  // Meeting the combined needs is the same as suiting each member.
   prove every package: Package {
     serves(package, street, group) == is_adequate(package, street.catalog, needs)
   }
@@ -176,12 +178,7 @@ fn price_groups(street: Street) -> List<Itemized> {
   }
 
   var costs: List<Itemized> = [Itemized {}]  // With nobody in the group, there's no car.
-  for group in 1..1 << street.neighbors.size {
-    invariant costs.size == group and costs[0] == Itemized {}
-    invariant every done in 1..group { is_lowest_cost(totals(costs)[done], street, done) }
-
-    costs.push(package_for(street, group).itemized())
-  }
+  for group in 1..1 << street.neighbors.size { costs.push(package_for(street, group).itemized()) }
 
   costs
 }

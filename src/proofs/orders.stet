@@ -5,7 +5,6 @@ pub proof fn formula_covers_all_orders(costs: [Int], people: Headcount, person: 
   require costs.size == 1 << people, person < people
   claim added_cost(costs, person, people) == added_in_all_orders(costs, people, person, 0, people)
 
-  groups.sizes_at_the_ends(0, people)
   formula_covers_the_rest(costs, people, person, 0, people)
   sum_same(
     range_list(0, costs.size),
@@ -149,9 +148,6 @@ proof fn weight_by_next(people: Headcount, person: Person, joined: Group, group:
     prove includes(group, base) and base < 1 << people
     groups.a_part_is_smaller(group, base, people)
     prove ahead >= 0 and (ahead == 0) == (group == base)
-    prove behind >= 0 by {
-      if not is_member(group, person) { groups.joining_adds_one(group, person, people) }
-    }
 
     prove every next in 0..people {
       if next != person {
@@ -160,14 +156,11 @@ proof fn weight_by_next(people: Headcount, person: Person, joined: Group, group:
       }
     } by {
       if next != person and not is_member(joined, next) {
-        groups.joining_adds_one(joined, next, people)
         prove includes(group, joined_by(joined, next)) == is_member(group, next)
-        prove if is_member(group, next) { group != base }
       }
     }
 
     steps_so_far(people, person, joined, group, step, people)
-    prove if ahead > 0 { ahead * step == sign * factorial(ahead) * factorial(behind) }
   } else {
     prove every next in 0..people { not includes(group, joined_by(joined, next)) }
     prove every next in 0..people { weight_via(joined, next, group, person, people) == 0 }
@@ -196,8 +189,5 @@ proof fn steps_so_far(
     == ahead * step
       + if person < done { weight_via(joined, person, group, person, people) } else { 0 }
 
-  if done > 0 {
-    prove if is_member(joined, done - 1) { is_member(group, done - 1) }
-    steps_so_far(people, person, joined, group, step, done - 1)
-  }
+  if done > 0 { steps_so_far(people, person, joined, group, step, done - 1) }
 }

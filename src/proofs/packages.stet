@@ -24,7 +24,6 @@ proof fn each_cheaper_is_cheaper(chosen: [AddOn], others: [AddOn]) {
   if chosen.last() is some(last) {
     spec at =
       others.find_where(other => other.name == last.name and last.price <= other.price) else 0
-    sum_without(others, at, add_on => add_on.price.units)
     each_cheaper_is_cheaper(chosen[..chosen.size - 1], others.without(at))
   }
 }

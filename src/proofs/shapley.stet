@@ -24,7 +24,6 @@ pub proof fn shares_add_up(costs: [Int], people: Headcount, totals: [i128]) {
     person => added_cost(costs, person, people),
   )
   prove all_groups.sum(group => if group == everyone { whole } else { 0 }) == whole
-  prove totals.sum() == range_list(0, people).sum(person => added_cost(costs, person, people))
 }
 
 // What a group's members are charged for it, the outsiders are credited, unless there are none.

@@ -47,6 +47,7 @@ proof fn twins_add_the_same(street: Street, costs: [Int], a: Person, b: Person) 
     }
   } by {
     if group < costs.size and not is_member(group, a) and not is_member(group, b) {
+      // Neither costs more than the other.
       a_twin_costs_no_more(street, costs, group, a, b)
       a_twin_costs_no_more(street, costs, group, b, a)
     }
@@ -66,13 +67,11 @@ proof fn a_twin_costs_no_more(street: Street, costs: [Int], group: Group, a: Per
   claim shapley.cost_of(costs, with_b) <= shapley.cost_of(costs, with_a)
 
   prove 0 < with_a < costs.size and 0 < with_b < costs.size
+
+  // Both add the same miles.
   joining_adds_miles(street.neighbors, group, a)
   joining_adds_miles(street.neighbors, group, b)
-  prove every person in 0..street.neighbors.size {
-    if is_member(with_b, person) { person == b or is_member(with_a, person) }
-  }
 
-  prove is_member(with_a, a)
   prove every package: Package {
     if serves(package, street, with_a) { serves(package, street, with_b) }
   }
@@ -86,12 +85,8 @@ proof fn joining_costs_no_less(street: Street, costs: [Int], group: Group, perso
   claim costs[group] <= shapley.cost_of(costs, larger)
 
   prove 0 < larger < costs.size
-  prove is_lowest_cost(costs[larger], street, larger)
   if group > 0 and not is_member(group, person) {
     joining_adds_miles(street.neighbors, group, person)
-    prove every other in 0..street.neighbors.size {
-      if is_member(group, other) { is_member(larger, other) }
-    }
 
     prove every package: Package {
       if serves(package, street, larger) { costs[group] <= price(package) }
@@ -99,11 +94,9 @@ proof fn joining_costs_no_less(street: Street, costs: [Int], group: Group, perso
       if serves(package, street, larger) {
         spec driven_less = Package { ..package, miles: miles_of(street.neighbors, group) }
         prove serves(driven_less, street, group)
-        prove price(driven_less) <= price(package)
+        prove price(driven_less) <= price(package)  // Only the mileage differs.
       }
     }
-  } else if group > 0 {
-    prove larger == group
   }
 }
 
