@@ -16,3 +16,21 @@
 5. Each subgroup is priced at a package that meets all of its members' needs, and no cheaper one does.
 6. We're told of every subgroup that would pay less alone, and of no other, each with its cheaper package.
 7. Nobody is paid to use the car: no bill is negative.
+
+## Other rules
+- "The real cost" is that of the cheapest package that suits everyone. Nobody can choose a dearer one.
+- A subgroup that goes alone buys one car. It isn't priced as splitting further into several, but each of
+  those smaller groups is checked too.
+- If no one package suits everyone, there are no bills. The message names a group that can't be served,
+  and that could be without any one of its members.
+- A package's mileage is charged once, to the nearest cent, and half a cent rounds up.
+- Among cars, bands or add-ons that cost the same, the one listed first is chosen. That can change the
+  explanation, but never a bill.
+- A subgroup that would pay exactly the same alone isn't listed. The largest saving comes first, and a
+  saving that's only due to leftover cents says so.
+- A bill's four parts are rounded so that they add up to the bill, so a column can miss the package's
+  price for that part by a few cents. A part can be negative.
+- The file is refused if it has an unknown field, two neighbors or two cars with the same name (ignoring
+  case), an add-on or band for a car that isn't listed, a feature that's spelled two ways (such as
+  "Tow bar" and "tow bar"), or a name that's blank or has control characters.
+- Amounts are printed with no currency sign.
