@@ -83,6 +83,14 @@ test "input that's missing or wrong exits with 2" with scenarios {
   })
 }
 
+test "a mistake in the command exits with 2" with scenarios {
+  with_tool(() => {
+    expect run_command("--all street.json") == refusal(2, "unknown option --all (see --help)")
+    expect run_command("street.json street.json")
+      == refusal(2, "too many arguments for [FILE]: expected at most 1 (see --help)")
+  })
+}
+
 // Changes one byte of the example, or truncates it there.
 test "damaged input is refused or reported on, and never hangs" (position: u16, new_byte: u8?) {
   var input = copy example

@@ -27,3 +27,18 @@ expect_text err 'no such file or folder'
 
 expect_exit 0 "$PROGRAM" --help
 expect_text out usage
+
+# Standard output is open only for reading, so every write to it fails.
+with_unwritable_output() {
+  "$@" 1< /dev/null
+}
+
+# A short report is only lost when it's flushed at the end.
+expect_exit 3 with_unwritable_output "$PROGRAM" "$examples/street.json"
+expect_text err 'fair-shares: the output is incomplete: '
+
+# Twelve neighbors' subgroups fill the buffer, so these are lost while they're still being written.
+others=$(for number in $(seq 8); do printf '{"name": "N%s", "miles": 1},' "$number"; done)
+sed "s/\"neighbors\": \[/&$others/" "$examples/street.json" > twelve.json
+expect_exit 3 with_unwritable_output "$PROGRAM" --subgroups twelve.json
+expect_text err 'fair-shares: the output is incomplete: '
