@@ -23,7 +23,11 @@ pub fn Part.of(self, cost: Itemized) -> Int {
   }
 }
 
-fn Part.of_each(self, costs: [Itemized]) -> List<Int> { costs.map(cost => @of(cost)) }
+fn Part.of_each(self, costs: [Itemized]) -> List<Int> {
+  claim result == spent_on(self, costs)
+
+  costs.map(cost => @of(cost))
+}
 
 // One neighbor's parts, in the order of `Part.all`.
 pub data Breakdown {
@@ -31,9 +35,35 @@ pub data Breakdown {
   cents: List<Int>,    // Rounded so that they add up to the bill.
 }
 
+// What every group's package spends on one part. This doesn't call `Part.of`, which it checks.
+spec fn spent_on(part: Part, costs: [Itemized]) -> [Int] {
+  match part {
+    :car => costs.map(cost => cost.car)
+    :add_ons => costs.map(cost => cost.add_ons)
+    :insurance => costs.map(cost => cost.insurance)
+    :mileage => costs.map(cost => cost.mileage)
+  }
+}
+
+// What a neighbor adds to one part of the cost, totaled over every order of joining.
+spec fn added_to(part: Part, shared: Split, person: Int) -> Int {
+  people = shared.bills.size
+  shapley.added_in_all_orders(spent_on(part, shared.costs), people, person, 0, people)
+}
+
+// Each exact part is that part's average over the orders, and rounding moves it by under a cent.
+pub spec fn has_average_parts(row: Breakdown, shared: Split, person: Int) -> Bool {
+  orders = shapley.factorial(shared.bills.size)
+  row.shares.size == Part.all.size and row.cents.size == Part.all.size and every part: Part {
+    row.shares[Int(part)] == added_to(part, shared, person)
+      and -orders < row.cents[Int(part)] * orders - added_to(part, shared, person) < orders
+  }
+}
+
 pub fn of(shared: Split) -> List<Breakdown> {
   claim result.size == shared.bills.size
   claim every person, row in result { row.cents.sum() == shared.bills[person] }
+  claim every person, row in result { has_average_parts(row, shared, person) }
 
   people = shared.bills.size
   by_part = Part.all.map(part => shapley.added_costs(part.of_each(shared.costs), people))

@@ -16,6 +16,7 @@ pub fn Itemized.total(self) -> Int { @car + @add_ons + @insurance + @mileage }
 
 pub fn Package.itemized(self) -> Itemized {
   claim result.car + result.add_ons + result.insurance + result.mileage == price(self)
+  claim itemizes(result, self)
 
   Itemized {
     car: @car.price.units,
@@ -59,8 +60,20 @@ spec fn is_for(cars: List<Text>?, car: Car) -> Bool {
 }
 
 pub spec fn price(package: Package) -> Int {
-  mileage = (2 * package.car.per_mile.units * package.miles + 100) / 200
+  mileage = mileage_price(package)
   package.car.price.units + add_ons_price(package.add_ons) + package.band.price.units + mileage
+}
+
+// Each of the package's prices is under its own heading.
+pub spec fn itemizes(cost: Itemized, package: Package) -> Bool {
+  cost.car == package.car.price.units
+    and cost.add_ons == add_ons_price(package.add_ons)
+    and cost.insurance == package.band.price.units
+    and cost.mileage == mileage_price(package)
+}
+
+spec fn mileage_price(package: Package) -> Int {
+  (2 * package.car.per_mile.units * package.miles + 100) / 200
 }
 
 spec fn add_ons_price(add_ons: [AddOn]) -> Int { add_ons.sum(add_on => add_on.price.units) }

@@ -3,7 +3,7 @@ part proofs/split
 
 import ./catalog { Name }
 import ./groups { Group, Headcount, Person, is_member, joined_by }
-import ./packages { Itemized, Needs, Package, is_adequate, price }
+import ./packages { Itemized, Needs, Package, is_adequate, itemizes, price }
 import ./rounding
 import ./shapley
 import ./street { Neighbor, Street }
@@ -81,6 +81,15 @@ pub spec fn prices_every_group(costs: [Int], street: Street) -> Bool {
   costs.size == 1 << street.neighbors.size
     and costs[0] == 0
     and every group in 1..costs.size { is_lowest_cost(costs[group], street, group) }
+}
+
+// The parts of each group's cost are those of one package that serves it.
+spec fn itemizes_every_group(costs: [Itemized], street: Street) -> Bool {
+  every group in 1..costs.size {
+    any package: Package {
+      serves(package, street, group) and itemizes(costs[group], package)
+    }
+  }
 }
 
 // Features may be listed in any order.
@@ -177,6 +186,8 @@ fn price_groups(street: Street) -> List<Itemized> {
     has_unserved_group(street)
   }
 
+  claim if succeeds { itemizes_every_group(result, street) }
+
   var costs: List<Itemized> = [Itemized {}]  // With nobody in the group, there's no car.
   for group in 1..1 << street.neighbors.size { costs.push(package_for(street, group).itemized()) }
 
@@ -190,6 +201,7 @@ pub fn split(street: Street) -> Split {
     has_unserved_group(street)
   }
 
+  claim if succeeds { itemizes_every_group(result.costs, street) }
   claim if succeeds { result.bills.size == street.neighbors.size }
   claim if succeeds {
     every bill in result.bills { bill >= 0 }
