@@ -16,6 +16,18 @@ spec fn saving_of(group: Int, shared: Split) -> Int {
   owed_by(group, shared.bills) - shapley.cost_of(split.totals(shared.costs), group)
 }
 
+spec fn comes_before(a: Breakaway, b: Breakaway) -> Bool {
+  a.saving > b.saving or (a.saving == b.saving and a.group < b.group)
+}
+
+// What the group would save if it paid its exact shares, in the same unit as those.
+spec fn exact_saving_of(group: Int, shared: Split) -> Int {
+  people = shared.shares.size
+  members = range_list(0, people).filter(person => is_member(group, person))
+  members.sum(person => shared.shares[person])
+    - shapley.cost_of(split.totals(shared.costs), group) * shapley.factorial(people)
+}
+
 // The largest saving comes first.
 pub fn find(shared: Split) -> List<Breakaway> {
   claim every breakaway in result {
@@ -30,8 +42,18 @@ pub fn find(shared: Split) -> List<Breakaway> {
     }
   }
 
+  // Ties stay in the order of the groups' numbers, so no group is listed twice.
+  claim every later in 0..result.size {
+    every earlier in 0..later { comes_before(result[earlier], result[later]) }
+  }
+
   var found = List<Breakaway>()
   for group in 1..shared.costs.size {
+    invariant every breakaway in found { breakaway.group < group }
+    invariant every later in 0..found.size {
+      every earlier in 0..later { found[earlier].group < found[later].group }
+    }
+
     saving = billed(shared.bills, group) - shared.costs[group].total()
     if saving > 0 { found.push(Breakaway { group, saving }) }
   }
@@ -53,6 +75,8 @@ pub fn billed(bills: [Int], group: Group) -> Int {
 
 // Returns true if the group would save nothing if it paid its exact shares.
 pub fn Breakaway.is_from_rounding(self, shared: Split) -> Bool {
+  claim result == (exact_saving_of(@group, shared) <= 0)
+
   people = shared.shares.size
   exact = groups.members(@group, people).sum(person => shared.shares[person])
   exact <= i128(shared.costs[@group].total()) * shapley.order_count(people)

@@ -39,6 +39,7 @@ pub spec fn includes(group: Group, part: Group) -> Bool { (group & part) == part
 
 pub fn members(group: Group, people: Headcount) -> List<Person> {
   claim result.size == size_of(group, people)
+  claim result == range_list(0, people).filter(person => is_member(group, person))
 
   var found = List<Person>()
   for person in 0..people {
