@@ -107,6 +107,17 @@ spec fn has_unserved_group(street: Street) -> Bool {
   }
 }
 
+// No package serves the group, but there's one for each smaller group of its members.
+spec fn is_smallest_unserved(group: Group, street: Street) -> Bool {
+  0 < group < 1 << street.neighbors.size
+    and (every package: Package { not serves(package, street, group) })
+    and every part: Group {
+      if 0 < part < group and groups.includes(group, part) {
+        any package: Package { serves(package, street, part) }
+      }
+    }
+}
+
 // The least that meets the needs of each member among `neighbors`.
 spec fn is_combined(needs: Needs, neighbors: [Neighbor], group: Group) -> Bool {
   needs.miles == miles_of(neighbors, group)
@@ -187,6 +198,7 @@ fn price_groups(street: Street) -> List<Itemized> {
   }
 
   claim if succeeds { itemizes_every_group(result, street) }
+  claim if fails NoPackage { group } { is_smallest_unserved(group, street) }
 
   var costs: List<Itemized> = [Itemized {}]  // With nobody in the group, there's no car.
   for group in 1..1 << street.neighbors.size { costs.push(package_for(street, group).itemized()) }
@@ -199,6 +211,15 @@ pub fn split(street: Street) -> Split {
     prices_every_group(totals(result.costs), street)
   } else {
     has_unserved_group(street)
+  }
+
+  claim if fails NoPackage { group } { is_smallest_unserved(group, street) }
+
+  // Neighbors who could all share one package are never turned away.
+  claim every package: Package {
+    if serves(package, street, (1 << street.neighbors.size) - 1) { succeeds }
+  } by {
+    one_for_all_serves_every_group(street, package)
   }
 
   claim if succeeds { itemizes_every_group(result.costs, street) }

@@ -110,3 +110,29 @@ proof fn joining_adds_miles(neighbors: [Neighbor], group: Group, person: Person)
     joining_adds_miles(neighbors[..neighbors.size - 1], group, person)
   }
 }
+
+// The whole street's package would serve any smaller group, driven for no more miles.
+proof fn one_for_all_serves_every_group(street: Street, package: Package) {
+  spec everyone = (1 << street.neighbors.size) - 1
+  claim if serves(package, street, everyone) { not has_unserved_group(street) }
+
+  if serves(package, street, everyone) {
+    prove every person in 0..street.neighbors.size { is_member(everyone, person) }
+    prove every group in 1..1 << street.neighbors.size {
+      any other: Package { serves(other, street, group) }
+    } by {
+      fewer_drive_no_further(street.neighbors, group, everyone)
+      spec driven_less = Package { ..package, miles: miles_of(street.neighbors, group) }
+      prove serves(driven_less, street, group)
+    }
+  }
+}
+
+proof fn fewer_drive_no_further(neighbors: [Neighbor], group: Int, everyone: Int) {
+  require every person in 0..neighbors.size { is_member(everyone, person) }
+  claim miles_of(neighbors, group) <= miles_of(neighbors, everyone)
+
+  if neighbors.size > 0 {
+    fewer_drive_no_further(neighbors[..neighbors.size - 1], group, everyone)
+  }
+}
