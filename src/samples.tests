@@ -1,4 +1,5 @@
 // Small generated streets, with so few distinct values that needs overlap and prices tie.
+import random { Rng }
 import ./catalog { AddOn, Band, Car, Catalog, Money, Name, Rate }
 import ./street { Neighbor, Street }
 
@@ -76,4 +77,67 @@ pub fn DrawnStreet.street(self) -> Street {
 // A street for which there's always a package.
 pub fn DrawnStreet.served_street(self) -> Street {
   DrawnStreet { ..self, fallback_price: @fallback_price else 0 }.street()
+}
+
+const busy_features: List<Name> = ["tow bar", "roof rack", "child seat"]
+const busy_cars: List<Text> = ["coupe", "estate", "van"]
+
+fn draw_features(edit rng: Rng, most: Int) -> List<Name> {
+  rng.sample(busy_features, rng.below(most + 1))
+}
+
+fn draw_cars(edit rng: Rng) -> List<Text>? {
+  if rng.chance(0.25) { rng.sample(busy_cars, rng.below(3)) } else { none }
+}
+
+// A DrawnStreet seldom buys several add-ons, or has a subgroup that's better off. These often do.
+// Each has its own steps of price and mileage, so amounts of every size both occur and tie.
+pub fn busy_street(seed: Int) -> Street {
+  var rng = random.new(seed)
+  (cents, miles, rate) = [
+    (1, 1, 50),
+    (1, 0, 0),
+    (25_001, 1_501, 125),
+    (10_000_000_000, 3_333_333, 100_000),
+  ][rng.below(4)]
+
+  neighbors = List.filled_by(1 + rng.below(6), at => Neighbor {
+    name: ["Ann", "Bartholomew", "Cleo", "Dev", "Eve", "Flo"][at],
+    miles: miles * rng.below(4),
+    seats: 1 + rng.below(5) / 2,
+    risk: rng.below(5) / 2,
+    features: draw_features(edit rng, 2),
+  })
+
+  cars = busy_cars.map(name => {
+    seats = 1 + rng.below(3)
+    price = Money.units(cents * rng.below(seats * seats + 1))
+    per_mile = Rate.units(rate * rng.below(seats * 2))
+    Car { name, seats, price, per_mile, features: draw_features(edit rng, 1) }
+  })
+
+  add_ons = (busy_features + draw_features(edit rng, 3)).map(name => {
+    AddOn { name, price: Money.units(cents * rng.below(4)), cars: draw_cars(edit rng) }
+  })
+
+  bands = List.filled_by(4, _ => Band {
+    name: ["basic", "plus", "full"][rng.below(3)],
+    price: Money.units(cents * rng.below(4)),
+    max_risk: rng.below(3),
+    max_miles: if rng.chance(0.5) { miles * rng.below(8) } else { none },
+    cars: draw_cars(edit rng),
+  })
+
+  Street { neighbors, catalog: Catalog { cars, add_ons, bands } }
+}
+
+// A busy street that also has a costly car, add-ons and band that together suit anyone.
+pub fn served_busy_street(seed: Int) -> Street {
+  var street = busy_street(seed)
+  price = street.catalog.cars.map(car => car.price).max() else panic("there are cars")
+  per_mile = street.catalog.cars.sum(car => car.per_mile)
+  street.catalog.cars.push(Car { name: "bus", seats: 3, price, per_mile })
+  street.catalog.add_ons += busy_features.map(name => AddOn { name, price, cars: ["bus"] })
+  street.catalog.bands.push(Band { name: "any driver", price, max_risk: 2 })
+  street
 }

@@ -1,0 +1,234 @@
+// A slow, plain version of the report, written from README.md and NOTES.md. It tries every package
+// and walks through every order of joining. It uses the program's input types but none of its
+// functions, not even to write an amount, so that one slip can't change both.
+import ./catalog { AddOn, Band, Car, Name }
+import ./street { Neighbor, Street }
+
+// `parts` has what the car, the add-ons, the insurance and the mileage cost, in cents.
+data Quote { car: Car, add_ons: List<AddOn>, band: Band, miles: Int, parts: List<Int> }
+
+pub type Model {
+  street: Street,
+  quotes: List<Quote?>,    // By group. Neighbor p adds 2 to the power of p to a group's number.
+  orders: Int,             // The number of joining orders.
+  added: List<List<Int>>,  // What each neighbor adds to each part, totaled over those orders.
+}
+
+fn picked<T: Copy>(items: [T], group: Int) -> List<T> {
+  var found = List<T>()
+  for at, item in items {
+    if (group / 2.pow(at)) % 2 == 1 { found.push(item) }
+  }
+
+  found
+}
+
+fn features_of(members: [Neighbor]) -> List<Name> {
+  Set.of(members.flat_map(member => member.features)).keys()
+}
+
+fn is_sold_for(cars: List<Text>?, car: Car) -> Bool {
+  names = cars else return true
+  names.has(car.name)
+}
+
+// Every way to buy one add-on for each feature that the car lacks.
+fn ways_to_equip(car: Car, features: [Name], on_offer: [AddOn]) -> List<List<AddOn>> {
+  var ways: List<List<AddOn>> = [[]]
+  for feature in features.filter(wanted => not car.features.has(wanted)) {
+    choices = on_offer.filter(add_on => add_on.name == feature and is_sold_for(add_on.cars, car))
+    ways = ways.flat_map(way => choices.map(choice => way + [choice]))
+  }
+
+  ways
+}
+
+// Of the packages that cost the least, this returns the one whose items are listed first.
+fn best_quote(street: Street, members: [Neighbor]) -> Quote? {
+  if members.is_empty() { return none }
+  miles = members.sum(member => member.miles)
+  var quotes = List<Quote>()
+  for car in street.catalog.cars {
+    hundredths = car.per_mile.units * miles
+    mileage = hundredths / 100 + Int(hundredths % 100 >= 50)
+    for band in street.catalog.bands {
+      if members.any(member => member.seats > car.seats or member.risk > band.max_risk) { continue }
+      if miles > (band.max_miles else miles) or not is_sold_for(band.cars, car) { continue }
+      for add_ons in ways_to_equip(car, features_of(members), street.catalog.add_ons) {
+        extras = add_ons.sum(add_on => add_on.price.units)
+        parts: List<Int> = [car.price.units, extras, band.price.units, mileage]
+        quotes.push(Quote { car, add_ons, band, miles, parts })
+      }
+    }
+  }
+
+  quotes.min_by(quote => quote.parts.sum())
+}
+
+fn joining_orders(people: Int) -> List<List<Int>> {
+  var orders: List<List<Int>> = [[]]
+  for person in 0..people {
+    orders = orders.flat_map(order => {
+      List.filled_by(person + 1, at => order[..at] + [person] + order[at..])
+    })
+  }
+
+  orders
+}
+
+pub fn Model.new(street: Street) -> Model {
+  people = street.neighbors.size
+  quotes = List.filled_by(2.pow(people), at => best_quote(street, picked(street.neighbors, at)))
+  spent = quotes.map(quote => quote?.parts else List.filled(4, 0))
+  orders = joining_orders(people)
+  var added = List.filled(people, List.filled(4, 0))
+  for order in orders {
+    var before = 0
+    for person in order {
+      after = before + 2.pow(person)
+      for part in 0..4 {
+        added[person][part] += spent[after][part] - spent[before][part]
+      }
+
+      before = after
+    }
+  }
+
+  Model { street, quotes, orders: orders.size, added }
+}
+
+fn Model.everyone(self) -> Int { @quotes.size - 1 }
+
+fn Model.quote(self, group: Int) -> Quote { @quotes[group] else panic("the group has a package") }
+
+fn Model.cost(self, group: Int) -> Int { @quote(group).parts.sum() }
+
+fn Model.shares(self) -> List<Int> { @added.map(parts => parts.sum()) }
+
+fn Model.bills(self) -> List<Int> { @rounded(@shares(), @cost(@everyone())) }
+
+fn Model.rounded(self, shares: [Int], total: Int) -> List<Int> {
+  var cents = shares.map(share => share.floor_div(@orders))
+  queue = List.filled_by(shares.size, at => (-shares[at].floor_mod(@orders), at)).sorted()
+  for (_, at) in queue[..total - cents.sum()] { cents[at] += 1 }
+  cents
+}
+
+fn thousands(number: Int) -> Text {
+  if number < 1000 {
+    "{number}"
+  } else {
+    "{thousands(number / 1000)},{(number % 1000).zero_pad(3)}"
+  }
+}
+
+fn amount(cents: Int) -> Text {
+  if cents < 0 { return "-{amount(-cents)}" }
+  "{thousands(cents / 100)}.{(cents % 100).zero_pad(2)}"
+}
+
+fn distance(miles: Int) -> Text {
+  if miles == 1 { "1 mile" } else { "{thousands(miles)} miles" }
+}
+
+fn rate(car: Car) -> Text {
+  var text = "{car.per_mile.units / 10_000}.{(car.per_mile.units % 10_000).zero_pad(4)}"
+  while text.ends_with("0") { _ = text.pop() }
+  text.trim_suffix(".")
+}
+
+// `sides` has an l or an r for each column. The cells have to be ASCII.
+fn aligned(rows: [List<Text>], sides: Str) -> List<Text> {
+  rows.map(row => {
+    var line = ""
+    for column, cell in row {
+      width = rows.map(other => other[column].size).max() else panic("there's a row")
+      line += "  " + if sides[column] == 'r' { cell.pad_start(width) } else { cell.pad_end(width) }
+    }
+
+    "{line.trim_end()}"
+  })
+}
+
+fn Model.names(self, group: Int) -> Text {
+  var names = picked(@street.neighbors, group).map(member => "{member.name}")
+  last = names.pop() else panic("the group has a member")
+  if names.is_empty() { last } else { "{names.join(", ")} and {last}" }
+}
+
+fn Quote.contents(self) -> Text {
+  add_ons = @add_ons.map(add_on => " + {add_on.name} {amount(add_on.price.units)}").join("")
+  "{@car.name} {amount(@parts[0])}{add_ons} + {@band.name} insurance {amount(@parts[2])}"
+    + " + {distance(@miles)} {amount(@parts[3])}"
+}
+
+pub fn Model.package_section(self) -> List<Text> {
+  Quote { car, add_ons, band, miles, parts } = @quote(@everyone())
+  var rows: List<List<Text>> = [["Car", car.name, amount(parts[0])]]
+  for add_on in add_ons {
+    rows.push(["Add-on", add_on.name, amount(add_on.price.units)])
+  }
+
+  rows.push(["Insurance", band.name, amount(parts[2])])
+  rows.push(["Mileage", "{distance(miles)} at {rate(car)}", amount(parts[3])])
+  rows.push(["Total", "", amount(parts.sum())])
+  ["THE CHEAPEST PACKAGE FOR EVERYONE"] + aligned(rows, "llr")
+}
+
+fn Model.exact(self, share: Int) -> Text {
+  rest = share % @orders
+  var denominator = 1
+  while (rest * denominator) % @orders != 0 { denominator += 1 }
+  fraction = if rest == 0 { "" } else { " + {rest * denominator / @orders}/{denominator} cent" }
+  amount(share / @orders) + fraction
+}
+
+pub fn Model.bills_section(self) -> List<Text> {
+  var rows: List<List<Text>> = [["Neighbor", "Bill", "Exact share"]]
+  for person, bill in @bills() {
+    share = @shares()[person]
+    note = if bill == share / @orders { "" } else { ", rounded up" }
+    rows.push([@street.neighbors[person].name, amount(bill), @exact(share) + note])
+  }
+
+  rows.push(["Total", amount(@cost(@everyone())), ""])
+  ["BILLS"] + aligned(rows, "lrl") + [
+    "",
+    "  A share is what a neighbor adds to the cost, averaged over every order of joining.",
+    "  Shares are rounded down. Leftover cents go, one each, to the shares with the largest",
+    "  fractions of a cent, and a tie goes to the neighbor who is listed first.",
+  ]
+}
+
+fn Model.subgroups(self) -> List<Int> { List.filled_by(@everyone(), at => at + 1) }
+
+pub fn Model.breakaways_section(self) -> List<Text> {
+  bills = @bills()
+  var lines: List<Text> = ["WHO WOULD PAY LESS ALONE"]
+  for group in @subgroups().sorted_by(group => @cost(group) - picked(bills, group).sum()) {
+    (cost, billed) = (@cost(group), picked(bills, group).sum())
+    if cost >= billed { continue }
+    is_real = picked(@shares(), group).sum() > cost * @orders
+    cause = if is_real { "" } else { ", only because of leftover cents" }
+    offer = "{@names(group)} would pay {amount(cost)} instead of {amount(billed)}"
+    lines.push("  {offer}, and save {amount(billed - cost)}{cause}:")
+    lines.push("    {@quote(group).contents()}")
+  }
+
+  if lines.size == 1 {
+    lines.push("  Nobody. No subgroup has a package that costs less than its bills.")
+  }
+
+  lines
+}
+
+// What --subgroups adds to the report.
+pub fn Model.subgroups_section(self) -> List<Text> {
+  var lines: List<Text> = ["", "THE CHEAPEST PACKAGE FOR EACH SUBGROUP"]
+  for group in @subgroups().sorted_by(group => picked(@street.neighbors, group).size) {
+    lines.push("  {@names(group)} would pay {amount(@cost(group))}:")
+    lines.push("    {@quote(group).contents()}")
+  }
+
+  lines
+}
