@@ -162,7 +162,7 @@ fn Quote.contents(self) -> Text {
     + " + {distance(@miles)} {amount(@parts[3])}"
 }
 
-pub fn Model.package_section(self) -> List<Text> {
+fn Model.package_section(self) -> List<Text> {
   Quote { car, add_ons, band, miles, parts } = @quote(@everyone())
   var rows: List<List<Text>> = [["Car", car.name, amount(parts[0])]]
   for add_on in add_ons {
@@ -183,7 +183,7 @@ fn Model.exact(self, share: Int) -> Text {
   amount(share / @orders) + fraction
 }
 
-pub fn Model.bills_section(self) -> List<Text> {
+fn Model.bills_section(self) -> List<Text> {
   var rows: List<List<Text>> = [["Neighbor", "Bill", "Exact share"]]
   for person, bill in @bills() {
     share = @shares()[person]
@@ -200,9 +200,97 @@ pub fn Model.bills_section(self) -> List<Text> {
   ]
 }
 
+fn Model.parts_section(self) -> List<Text> {
+  var rows: List<List<Text>> = [["Neighbor", "Car", "Add-ons", "Insurance", "Mileage", "Bill"]]
+  var notes: List<Text> = [
+    "  Each part of the cost is averaged in the same way, and rounded so that each row adds up.",
+  ]
+
+  for person, bill in @bills() {
+    parts = @rounded(@added[person], bill)
+    rows.push(["{@street.neighbors[person].name}"] + (parts + [bill]).map(amount))
+    if parts.any(part => part < 0) {
+      notes.push_unique(
+        "  A part is negative if a neighbor's joining leads to packages that spend less on it."
+      )
+    }
+  }
+
+  ["WHY THE BILLS DIFFER"] + aligned(rows, "lrrrrr") + [""] + notes
+}
+
+fn Model.needs(self, group: Int) -> Text {
+  members = picked(@street.neighbors, group)
+  seats = members.map(member => member.seats).max() else panic("the group has a member")
+  risk = members.map(member => member.risk).max() else panic("the group has a member")
+  var text = distance(members.sum(member => member.miles))
+  if seats != 1 { text += ", {seats} seats" }
+  for feature in features_of(members) { text += ", {feature}" }
+  if risk != 0 { text += ", risk level {risk}" }
+  text
+}
+
+fn Model.against_equal_split(self, person: Int) -> Text {
+  whole = @quote(@everyone()).parts
+  gaps = List.filled_by(4, at => @added[person][at] - whole[at] * @orders / @added.size)
+  gap = (2 * gaps.sum().abs() + @orders) / (2 * @orders)
+  if gap == 0 { return "Pays about the same as in an equal split." }
+  (direction, extreme) = if gaps.sum() > 0 { ("more", gaps.max()) } else { ("less", gaps.min()) }
+  part = gaps.find_where(other => other == extreme) else panic("there are four parts")
+  cause = ["the car", "add-ons", "insurance", "mileage"][part]
+  "Pays about {amount(gap)} {direction} than in an equal split, above all for {cause}."
+}
+
+fn Quote.spent_on(self, feature: Str) -> Int {
+  @add_ons.filter(add_on => add_on.name[..] == feature).sum(add_on => add_on.price.units)
+}
+
+fn changes(was: Quote, now: Quote) -> Text {
+  var found = List<(Text, Int)>()
+  added = List.filled_by(4, at => now.parts[at] - was.parts[at])
+  if was.car != now.car {
+    found.push(("{now.car.name} instead of {was.car.name}", added[0]))
+  }
+
+  for add_on in now.add_ons {
+    extra = now.spent_on(add_on.name) - was.spent_on(add_on.name)
+    if extra != 0 { found.push((add_on.name, extra)) }
+  }
+
+  for add_on in was.add_ons.filter(bought => now.car.features.has(bought.name)) {
+    found.push(("{add_on.name} built in", -add_on.price.units))
+  }
+
+  if was.band.name != now.band.name or added[2] != 0 {
+    found.push(("{now.band.name} insurance", added[2]))
+  }
+
+  if added[3] != 0 { found.push(("mileage", added[3])) }
+  if found.is_empty() { return "nothing." }
+
+  // The total is that of the changes listed, so the program's has to be accounted for in full.
+  listed = found.map(((what, cents)) => "{what} +{amount(cents)}".replace("+-", "-"))
+  "{amount(found.sum(change => change.1))}: {listed.join(", ")}"
+}
+
+fn Model.explanation(self, person: Int) -> List<Text> {
+  alone = 2.pow(person)
+  var lines: List<Text> = [
+    "  {@names(alone)} ({@needs(alone)})",
+    "    {@against_equal_split(person)}",
+    "    Joining first adds {amount(@cost(alone))}: {@quote(alone).contents()}",
+  ]
+
+  if @quotes[@everyone() - alone] is some(others) {
+    lines.push("    Joining last adds {changes(others, @quote(@everyone()))}")
+  }
+
+  lines
+}
+
 fn Model.subgroups(self) -> List<Int> { List.filled_by(@everyone(), at => at + 1) }
 
-pub fn Model.breakaways_section(self) -> List<Text> {
+fn Model.breakaways_section(self) -> List<Text> {
   bills = @bills()
   var lines: List<Text> = ["WHO WOULD PAY LESS ALONE"]
   for group in @subgroups().sorted_by(group => @cost(group) - picked(bills, group).sum()) {
@@ -220,6 +308,12 @@ pub fn Model.breakaways_section(self) -> List<Text> {
   }
 
   lines
+}
+
+pub fn Model.report(self) -> List<Text> {
+  var lines = @package_section() + [""] + @bills_section() + [""] + @parts_section()
+  for person in 0..@street.neighbors.size { lines += [""] + @explanation(person) }
+  lines + [""] + @breakaways_section()
 }
 
 // What --subgroups adds to the report.

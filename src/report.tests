@@ -10,11 +10,7 @@ fn printed(street: Street) -> List<Text> {
 
 fn expect_the_models_report(street: Street) {
   expected = Model(street)
-  lines = printed(street)
-  start = expected.package_section() + [""] + expected.bills_section()
-  end = expected.breakaways_section() + expected.subgroups_section()
-  expect lines.first_items(start.size) == start
-  expect lines.last_items(end.size) == end
+  expect printed(street) == expected.report() + expected.subgroups_section()
 }
 
 test "a small street's report is the model's" (drawn: DrawnStreet) {
@@ -33,7 +29,20 @@ test "the report is the model's on streets that reach each of its rare cases" {
     reports += printed(street).join("\n") + "\n"
   }
 
-  rare = [", rounded up", "Nobody.", "only because of leftover cents", " 1 mile ", ",000,000."]
+  rare = [
+    ", rounded up",
+    "Nobody.",
+    "only because of leftover cents",
+    " 1 mile ",
+    ",000,000.",
+    "A part is negative",
+    "about the same",
+    "adds nothing",
+    "built in -",
+    "insurance +0.00",
+    "above all for add-ons",
+    "above all for insurance",
+  ]
   expect rare.filter(words => not reports.contains(words)) == []
 
   // Three add-ons are bought by a whole street, and by a subgroup that's better off.
