@@ -1,6 +1,8 @@
 // These tests run the real main on a simulated machine.
 import tasks
 import server/scenarios { CommandResult, run_command, start_command }
+import ./model { Model }
+import ./samples
 
 const example: [u8] = embed "../examples/street.json"
 const example_report: [u8] = embed "../examples/street.txt"
@@ -32,6 +34,27 @@ test "--subgroups adds every subgroup's package, the smallest groups first" with
     expect lines[8] == "  Dev would pay 3,580.00:"
     expect lines[9] == "    hatchback 1,800.00 + standard insurance 700.00 + 9,000 miles 1,080.00"
     expect lines[30] == "  Ann, Ben, Cleo and Dev would pay 11,030.20:"
+  })
+}
+
+// Returns the exit code.
+fn expect_the_models_answer(input: Street) -> Int {
+  expected = Model(input)
+  answer = run_command("--subgroups", input: samples.file_for(input))
+  if expected.refusal() is some(message) {
+    expect answer == refusal(1, message)
+  } else {
+    lines = expected.report() + expected.subgroups_section()
+    expect answer == CommandResult { stdout: lines.join("\n") + "\n" }
+  }
+
+  answer.exit_code
+}
+
+test "a drawn street's file gets the model's report, or its refusal" with scenarios {
+  with_tool(() => {
+    codes = List.filled_by(60, seed => expect_the_models_answer(samples.busy_street(seed)))
+    expect codes.has(0) and codes.has(1)
   })
 }
 

@@ -310,6 +310,13 @@ fn Model.breakaways_section(self) -> List<Text> {
   lines
 }
 
+// Why there's no report, if there's none.
+pub fn Model.refusal(self) -> Text? {
+  if @quotes[@everyone()] is not none { return none }
+  group = @subgroups().first_where(group => @quotes[group] is none) else panic("everyone is one")
+  "no package meets the needs of {@names(group)}: {@needs(group)}"
+}
+
 pub fn Model.report(self) -> List<Text> {
   var lines = @package_section() + [""] + @bills_section() + [""] + @parts_section()
   for person in 0..@street.neighbors.size { lines += [""] + @explanation(person) }

@@ -1,4 +1,5 @@
 // Small generated streets, with so few distinct values that needs overlap and prices tie.
+import json
 import random { Rng }
 import ./catalog { AddOn, Band, Car, Catalog, Money, Name, Rate }
 import ./street { Neighbor, Street }
@@ -140,4 +141,49 @@ pub fn served_busy_street(seed: Int) -> Street {
   street.catalog.add_ons += busy_features.map(name => AddOn { name, price, cars: ["bus"] })
   street.catalog.bands.push(Band { name: "any driver", price, max_risk: 2 })
   street
+}
+
+fn field(name: Str, value: Str) -> Text { "\"{name}\": {value}" }
+
+// Each field is its name, its value and the default that README.md gives, if it has one.
+fn entry(name: Str, fields: [(Str, Text, Str)]) -> Text {
+  var written: List<Text> = [field("name", json.quote(name))]
+  for (key, value, default) in fields {
+    if value[..] != default { written.push(field(key, value)) }
+  }
+
+  `{` + written.join(", ") + `}`
+}
+
+// Writes a street as README.md says to, leaving out each default. The fields are spelled out here,
+// because json.encode would follow a change to their names or defaults.
+pub fn file_for(street: Street) -> Text {
+  neighbors = street.neighbors.map(neighbor => entry(neighbor.name, [
+    ("miles", "{neighbor.miles}", ""),
+    ("seats", "{neighbor.seats}", "1"),
+    ("risk", "{neighbor.risk}", "0"),
+    ("features", json.encode(neighbor.features), "[]"),
+  ]))
+
+  cars = street.catalog.cars.map(car => entry(car.name, [
+    ("seats", "{car.seats}", ""),
+    ("price", "{car.price}", ""),
+    ("per_mile", "{car.per_mile}", "0.0000"),
+    ("features", json.encode(car.features), "[]"),
+  ]))
+
+  add_ons = street.catalog.add_ons.map(add_on => entry(add_on.name, [
+    ("price", "{add_on.price}", ""),
+    ("cars", json.encode(add_on.cars), "null"),
+  ]))
+
+  bands = street.catalog.bands.map(band => entry(band.name, [
+    ("price", "{band.price}", ""),
+    ("max_risk", "{band.max_risk}", "0"),
+    ("max_miles", json.encode(band.max_miles), "null"),
+    ("cars", json.encode(band.cars), "null"),
+  ]))
+
+  lists = [("neighbors", neighbors), ("cars", cars), ("add_ons", add_ons), ("insurance", bands)]
+  `{` + lists.map(((name, entries)) => field(name, "[{entries.join(", ")}]")).join(",\n") + `}`
 }

@@ -28,11 +28,53 @@ test "a bad value is refused with its place" {
     == "must be JSON, but has a syntax error at line 7, column 3"
 }
 
+test "each limit is accepted, and the next value is refused" {
+  // What to replace, the last value that's allowed, the first that isn't, and the message.
+  limits = [
+    ("3000", "10000000", "10000001", `"neighbors[0].miles": must be 0 to 10000000`),
+    ("7 }", "1 }", "0 }", `"neighbors[0].seats": must be at least 1`),
+    (`"risk": 2`, `"risk": 0`, `"risk": -1`, `"neighbors[2].risk": must be at least 0`),
+    ("1800", "1000000000", "1000000000.01", `"cars[0].price": must be 0 to 1000000000`),
+    ("0.12", "1000000", "1000000.0001", `"cars[0].per_mile": must be 0 to 1000000`),
+    ("0.12", "0", "-0.0001", `"cars[0].per_mile": must be 0 to 1000000`),
+    ("0.12", "0.0001", "0.00001", `"cars[0].per_mile": must have at most 4 digits after the point`),
+    ("250", "0", "-0.01", `"add_ons[0].price": must be 0 to 1000000000`),
+    ("450", "0", "-0.01", `"insurance[0].price": must be 0 to 1000000000`),
+    ("6000", "0", "-1", `"insurance[0].max_miles": must be at least 0`),
+  ]
+
+  for (from, allowed, refused, message) in limits {
+    expect mistake_after(from, allowed) == "nothing"
+    expect mistake_after(from, refused) == message
+  }
+}
+
+test "no name that's printed can be blank, break a line or control the terminal" {
+  (name, place) = each(
+    ("Ann", "neighbors[0].name"),
+    ("tow bar", "neighbors[1].features[0]"),
+    ("hatchback", "cars[0].name"),
+    ("standard", "insurance[1].name"),
+  )
+
+  expect mistake_after(name, each("", `\u00a0`, `a\rb`, `a\u2028b`, `\u001b[2J`, `a\u202eb`))
+    == "\"{place}\": must be a name on one line"
+}
+
+test "a feature that's spelled two ways is refused wherever the second is" {
+  expect mistake_after(`2020, "features": ["tow`, `2020, "features": ["Tow`)
+    == `"Tow bar" is also spelled "tow bar", so choose one spelling`
+  expect mistake_after(`0.155, "features": ["tow`, `0.155, "features": ["Tow`)
+    == `"tow bar" is also spelled "Tow bar", so choose one spelling`
+}
+
 test "names have to be told apart, and have to match" {
   expect mistake_after("Ben", "ann") == `two neighbors are named "ann"`
   expect mistake_after("estate", "minivan") == `two cars are named "minivan"`
   expect mistake_after(`["minivan"]`, `["van"]`)
     == `"tow bar" is for the car "van", which isn't listed`
+  expect mistake_after(`["minivan"]`, `["minivan", "Estate"]`)
+    == `"tow bar" is for the car "Estate", which isn't listed`
   expect mistake_after("700", `700, "cars": ["van"]`)
     == `"standard" is for the car "van", which isn't listed`
   expect mistake_after(`"tow bar", "price"`, `"Tow bar", "price"`)
