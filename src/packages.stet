@@ -72,7 +72,7 @@ pub spec fn itemizes(cost: Itemized, package: Package) -> Bool {
     and cost.mileage == mileage_price(package)
 }
 
-spec fn mileage_price(package: Package) -> Int {
+pub spec fn mileage_price(package: Package) -> Int {
   (2 * package.car.per_mile.units * package.miles + 100) / 200
 }
 

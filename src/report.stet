@@ -4,7 +4,7 @@ import ./breakaways { Breakaway }
 import ./breakdown { Breakdown, Part }
 import ./explanation
 import ./groups
-import ./packages { Package }
+import ./packages { Package, price }
 import ./shapley
 import ./split { Split }
 import ./street { Street }
@@ -41,6 +41,22 @@ pub fn write_subgroups<E>(street: Street, print: fn(Str) fails E) {
 }
 
 fn write_package<E>(package: Package, print: fn(Str) fails E) {
+  print("THE CHEAPEST PACKAGE FOR EVERYONE")
+  write_table(package_rows(package), [:left, :left, :right], print)
+}
+
+// There's one row for each amount that `packages.price` adds up, and then one for that total.
+fn package_rows(package: Package) -> List<List<Text>> {
+  claim result.size == package.add_ons.size + 4 and every row in result { row.size == 3 }
+  claim lists(result[0], package.car.name, money(package.car.price))
+  claim every at, add_on in package.add_ons {
+    lists(result[at + 1], add_on.name, money(add_on.price))
+  }
+
+  claim lists(result[result.size - 3], package.band.name, money(package.band.price))
+  claim result[result.size - 2][2] == cents(packages.mileage_price(package))
+  claim result[result.size - 1][2] == cents(price(package))
+
   car = package.car
   var rows: List<List<Text>> = [["Car", car.name, money(car.price)]]
   for add_on in package.add_ons { rows.push(["Add-on", add_on.name, money(add_on.price)]) }
@@ -52,11 +68,36 @@ fn write_package<E>(package: Package, print: fn(Str) fails E) {
   ])
 
   rows.push(["Total", "", money(package.cost())])
-  print("THE CHEAPEST PACKAGE FOR EVERYONE")
-  write_table(rows, [:left, :left, :right], print)
+  rows
+}
+
+spec fn lists(row: [Text], name: Str, amount: Str) -> Bool {
+  row.size == 3 and row[1] == name and row[2] == amount
 }
 
 fn write_bills<E>(street: Street, shared: Split, print: fn(Str) fails E) {
+  print("BILLS")
+  write_table(bill_rows(street, shared), [:left, :right], print)
+  print("")
+  print("  A share is what a neighbor adds to the cost, averaged over every order of joining.")
+  print("  Shares are rounded down. Leftover cents go, one each, to the shares with the largest")
+  print("  fractions of a cent, and a tie goes to the neighbor who is listed first.")
+}
+
+// Below the heading, each neighbor has a row with their own bill and their own share.
+fn bill_rows(street: Street, shared: Split) -> List<List<Text>> {
+  claim result.size == street.neighbors.size + 2
+  claim every person, neighbor in street.neighbors {
+    row = result[person + 1]
+    exact = wording.exact_cents(shared.shares[person], shapley.order_count(street.neighbors.size))
+    row.size == 3
+      and row[0] == neighbor.name
+      and row[1] == cents(shared.bills[person])
+      and row[2].starts_with(exact)
+  }
+
+  claim result[result.size - 1].get(1) == cents(shared.costs[shared.costs.size - 1].total())
+
   orders = shapley.order_count(street.neighbors.size)
   var rows: List<List<Text>> = [["Neighbor", "Bill", "Exact share"]]
   for person, neighbor in street.neighbors {
@@ -67,12 +108,7 @@ fn write_bills<E>(street: Street, shared: Split, print: fn(Str) fails E) {
   }
 
   rows.push(["Total", cents(shared.bills.sum())])
-  print("BILLS")
-  write_table(rows, [:left, :right], print)
-  print("")
-  print("  A share is what a neighbor adds to the cost, averaged over every order of joining.")
-  print("  Shares are rounded down. Leftover cents go, one each, to the shares with the largest")
-  print("  fractions of a cent, and a tie goes to the neighbor who is listed first.")
+  rows
 }
 
 fn write_breakdown<E>(

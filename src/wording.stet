@@ -38,11 +38,27 @@ pub fn needs(wanted: Needs) -> Text {
 
 // Lists what's in a package, each with its price.
 pub fn package(chosen: Package) -> Text {
+  claim result == priced_items(chosen).join(" + ")
+
+  priced_items(chosen).join(" + ")
+}
+
+// There's one item for each amount that `packages.price` adds up, and no other.
+fn priced_items(chosen: Package) -> List<Text> {
+  claim result.size == chosen.add_ons.size + 3
+  claim result[0] == "{chosen.car.name} {money(chosen.car.price)}"
+  claim every at, add_on in chosen.add_ons {
+    result[at + 1] == "{add_on.name} {money(add_on.price)}"
+  }
+
+  claim result[result.size - 2] == "{chosen.band.name} insurance {money(chosen.band.price)}"
+  claim result[result.size - 1] == "{miles(chosen.miles)} {cents(packages.mileage_price(chosen))}"
+
   var items: List<Text> = ["{chosen.car.name} {money(chosen.car.price)}"]
   for add_on in chosen.add_ons { items.push("{add_on.name} {money(add_on.price)}") }
   items.push("{chosen.band.name} insurance {money(chosen.band.price)}")
   items.push("{miles(chosen.miles)} {money(chosen.car.mileage_cost(chosen.miles))}")
-  items.join(" + ")
+  items
 }
 
 expect exact_cents(600_000, 6) == "1,000.00"
