@@ -8,7 +8,7 @@ pub data Breakaway {
   saving: Int,  // Its members' bills less the cost of its own cheapest package, in cents.
 }
 
-spec fn owed_by(group: Int, bills: [Int]) -> Int {
+pub spec fn owed_by(group: Int, bills: [Int]) -> Int {
   range_list(0, bills.size).sum(person => if is_member(group, person) { bills[person] } else { 0 })
 }
 

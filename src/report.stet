@@ -1,16 +1,46 @@
 // The report. Each section is passed to `print` a line at a time, since some can be very long.
 import unicode { Align }
-import ./breakaways { Breakaway }
+import ./breakaways { Breakaway, owed_by }
 import ./breakdown { Breakdown, Part }
 import ./explanation
 import ./groups
 import ./packages { Package, price }
 import ./shapley
-import ./split { Split }
+import ./split { Split, is_split_of, serves }
 import ./street { Street }
 import ./wording { cents, money }
 
+// If any package at all would suit a group for less than its bills, that group has been told.
+spec fn has_shown_every_saving(street: Street, shared: Split) -> Bool {
+  every group in 1..shared.costs.size {
+    every package: Package {
+      if serves(package, street, group) and price(package) < owed_by(group, shared.bills) {
+        any write_breakaway(_, _, shown, _, _) returned _ { shown.group == group }
+      }
+    }
+  }
+}
+
 pub fn write<E>(street: Street, shared: Split, print: fn(Str) fails E) {
+  proved require is_split_of(shared, street)
+
+  // The package that's shown suits everyone, and costs just what they're billed.
+  claim before write_package(package, _) {
+    serves(package, street, shared.costs.size - 1) and price(package) == shared.bills.sum()
+  }
+
+  // Nobody is told to leave for a package that doesn't suit them, or for the wrong saving.
+  claim before write_breakaway(_, _, breakaway, own, _) {
+    serves(own, street, breakaway.group)
+      and split.is_lowest_cost(price(own), street, breakaway.group)
+      and breakaway.saving == owed_by(breakaway.group, shared.bills) - price(own)
+      and breakaway.saving > 0
+  }
+
+  claim if succeeds {
+    write_package returned _ and has_shown_every_saving(street, shared)
+  }
+
   write_package(split.known_package(street, groups.everyone(street.neighbors.size)), print)
   print("")
   write_bills(street, shared, print)
@@ -135,6 +165,9 @@ fn write_breakdown<E>(
 }
 
 fn write_breakaways<E>(street: Street, shared: Split, print: fn(Str) fails E) {
+  proved require is_split_of(shared, street)
+  claim if succeeds { has_shown_every_saving(street, shared) }
+
   found = breakaways.find(shared)
   print("WHO WOULD PAY LESS ALONE")
   if found.is_empty() {
@@ -142,10 +175,19 @@ fn write_breakaways<E>(street: Street, shared: Split, print: fn(Str) fails E) {
   }
 
   for breakaway in found {
-    package = split.known_package(street, breakaway.group)
-    print("  {breakaway_headline(street, shared, breakaway, package)}")
-    print("    {wording.package(package)}")
+    write_breakaway(street, shared, breakaway, split.known_package(street, breakaway.group), print)
   }
+}
+
+fn write_breakaway<E>(
+  street: Street,
+  shared: Split,
+  breakaway: Breakaway,
+  own: Package,
+  print: fn(Str) fails E,
+) {
+  print("  {breakaway_headline(street, shared, breakaway, own)}")
+  print("    {wording.package(own)}")
 }
 
 fn breakaway_headline(street: Street, shared: Split, breakaway: Breakaway, own: Package) -> Text {

@@ -83,6 +83,10 @@ pub spec fn prices_every_group(costs: [Int], street: Street) -> Bool {
     and every group in 1..costs.size { is_lowest_cost(costs[group], street, group) }
 }
 
+pub spec fn is_split_of(shared: Split, street: Street) -> Bool {
+  shared.bills.size == street.neighbors.size and prices_every_group(totals(shared.costs), street)
+}
+
 // The parts of each group's cost are those of one package that serves it.
 spec fn itemizes_every_group(costs: [Itemized], street: Street) -> Bool {
   every group in 1..costs.size {
@@ -186,6 +190,8 @@ pub fn package_for(street: Street, group: Group) -> Package {
 
 // For a street that has been split already, which shows that every group has a package.
 pub fn known_package(street: Street, group: Group) -> Package {
+  claim serves(result, street, group) and is_lowest_cost(price(result), street, group)
+
   package_for(street, group) catch _ { panic("the split found a package for every group") }
 }
 
