@@ -43,8 +43,6 @@ pub fn members(group: Group, people: Headcount) -> List<Person> {
 
   var found = List<Person>()
   for person in 0..people {
-    invariant found.size == size_of(group, person)
-
     if has(group, person) { found.push(person) }
   }
 

@@ -47,6 +47,7 @@ pub fn round_to_total(numerators: [i128], denominator: Int, total: Int) -> List<
           and fractions[at] > 0)
     }
 
+    // Each share that has had a cent ranks ahead of every share that hasn't.
     invariant every up in 0..numerators.size {
       every down in 0..numerators.size {
         if lost[up] < 0 and lost[down] >= 0 {

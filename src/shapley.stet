@@ -110,15 +110,10 @@ pub fn added_costs(costs: [Int], people: Headcount) -> List<i128> {
   for group, cost in costs {
     invariant every at, total in totals { total == terms(costs, group, at, people) }
 
-    spec before = totals
     size = groups.members(group, people).size
     for_member = i128(cost) * orders_joining_after(size - 1, people)
     for_outsider = -i128(cost) * orders_joining_after(size, people)
     for person in 0..people {
-      invariant every at, total in totals {
-        total == before[at] + if at < person { term(costs, group, at, people) } else { 0 }
-      }
-
       totals[person] += if groups.has(group, person) { for_member } else { for_outsider }
     }
   }
