@@ -28,8 +28,11 @@
   explanation, but never a bill.
 - A subgroup that would pay exactly the same alone isn't listed. The largest saving comes first, and a
   saving that's only due to leftover cents says so.
-- A bill's four parts are rounded so that they add up to the bill, so a column can miss the package's
-  price for that part by a few cents. A part can be negative.
+- Between subgroups with the same saving, or of the same size under `--subgroups`, look at the last-listed
+  neighbor who is in just one of them: the subgroup without that neighbor comes first.
+- A bill's four parts are rounded by the rule for leftover cents so that they add up to the bill, so a
+  column can miss the package's price for that part by a few cents. A part can be negative, and the report
+  then says why.
 - The file is refused if it has an unknown field, two neighbors or two cars with the same name (ignoring
   case), an add-on or band for a car that isn't listed, a feature that's spelled two ways (such as
   "Tow bar" and "tow bar"), or a name that's blank or has control characters.
