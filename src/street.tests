@@ -68,6 +68,28 @@ test "a feature that's spelled two ways is refused wherever the second is" {
     == `"tow bar" is also spelled "Tow bar", so choose one spelling`
 }
 
+// Returns what's wrong with the example if the estate's built-in tow bar has this name.
+fn mistake_with_built_in(feature: Str) -> Text {
+  mistake_after(`0.155, "features": ["tow bar"`, `0.155, "features": [` + json.quote(feature))
+}
+
+test "a second spelling is refused even if it only differs in spacing, or can't be seen" {
+  (typed, shown) = each(
+    ("tow\u{a0}bar", "tow<U+00A0>bar"),
+    ("tow bar\u{200b}", "tow bar<U+200B>"),
+    ("tow  bar", "tow  bar"),
+    ("tow-bar", "tow-bar"),
+    ("towbar", "towbar"),
+  )
+
+  expect mistake_with_built_in(typed)
+    == "\"tow bar\" is also spelled \"{shown}\", so choose one spelling"
+}
+
+test "two neighbors can't have names that only differ by an invisible character" {
+  expect mistake_after("Ben", "Ann\u{200b}") == `two neighbors are named "Ann<U+200B>"`
+}
+
 test "names have to be told apart, and have to match" {
   expect mistake_after("Ben", "ann") == `two neighbors are named "ann"`
   expect mistake_after("estate", "minivan") == `two cars are named "minivan"`
