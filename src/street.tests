@@ -90,6 +90,71 @@ test "two neighbors can't have names that only differ by an invisible character"
   expect mistake_after("Ben", "Ann\u{200b}") == `two neighbors are named "Ann<U+200B>"`
 }
 
+// Every character that has a Unicode property, but only the first few of a long run.
+fn chars_with(property: Str) -> List<Char> {
+  ranges = unicode.property_ranges(property) else panic("Unicode has that property")
+  var found = List<Char>()
+  for run in ranges.chunks(2) {
+    for code in run[0]..=min(run[1], run[0] + 15) {
+      found.push(Char.of(u32(code)) else panic("it's a character"))
+    }
+  }
+
+  found
+}
+
+fn printable_chars_with(property: Str) -> List<Char> {
+  chars_with(property).filter(c => not c.is_unsafe_to_print())
+}
+
+// Ways to type or paste two words that a reader would take for "{first} {second}".
+fn retypings(first: Str, second: Str) -> List<Text> {
+  plain = "{first} {second}"
+  var found: List<Text> = [unicode.upper(plain), unicode.lower(plain), unicode.nfd(plain)]
+  for space in printable_chars_with("White_Space") {
+    found += ["{first}{space}{second}", "{first} {space}{second}", "{space}{plain}{space}"]
+  }
+
+  letters = unicode.nfd(plain)
+  for hidden in printable_chars_with("Default_Ignorable_Code_Point") {
+    found += ["{plain} {hidden}", "{first} {hidden} {second}"]
+    for (at, _) in unicode.char_indices(letters) {
+      found.push("{letters[..at]}{hidden}{letters[at..]}")
+    }
+  }
+
+  found.filter(typed => typed != plain)
+}
+
+test "no retyping of a feature, wherever it's named, is taken for another feature" {
+  (first, second) = each(("tow", "bar"), ("porte", "vélos"))
+  place = each(`2020, "features": [`, `0.155, "features": [`, `{ "name": `)
+  plain = json.quote("{first} {second}")
+  file = example.replace(`"tow bar"`, plain)
+  expect parse(file) succeeds
+
+  joined = printable_chars_with("Dash_Punctuation").map(dash => "{first}{dash}{second}")
+  for typed in retypings(first, second) + joined + ["{first}{second}"] {
+    expect parse(file.replace(place + plain, place + json.quote(typed))) fails Mistake { message }
+      and message.ends_with(", so choose one spelling")
+  }
+}
+
+test "no retyping of a neighbor's or a car's name is taken for another name" {
+  (one, other, kind) = each(("Ann", "Ben", "neighbors"), ("hatchback", "estate", "cars"))
+  file = example.replace(one, "Zoé Two")
+  for typed in retypings("Zoé", "Two") {
+    expect parse(file.replace(other, typed)) fails Mistake { message }
+      and message.starts_with("two {kind} are named ")
+  }
+}
+
+test "names that a reader can tell apart are accepted" {
+  (one, other) = each(("Jo Ann", "Joann"), ("José", "Jose"), ("1-2", "12"), ("李明", "李朋"))
+  expect parse(example.replace("Ann", one).replace("Ben", other)) succeeds
+  expect mistake_with_built_in(each("tow bars", "tow bar+", "tow bär", "bar tow")) == "nothing"
+}
+
 test "names have to be told apart, and have to match" {
   expect mistake_after("Ben", "ann") == `two neighbors are named "ann"`
   expect mistake_after("estate", "minivan") == `two cars are named "minivan"`
