@@ -33,7 +33,11 @@
 - A bill's four parts are rounded by the rule for leftover cents so that they add up to the bill, so a
   column can miss the package's price for that part by a few cents. A part can be negative, and the report
   then says why.
-- The file is refused if it has an unknown field, two neighbors or two cars with the same name (ignoring
-  case), an add-on or band for a car that isn't listed, a feature that's spelled two ways (such as
-  "Tow bar" and "tow bar"), or a name that's blank or has control characters.
+- The file is refused if it has an unknown field, two neighbors or two cars with the same name, an add-on
+  or band for a car that isn't listed, a feature that's spelled two ways, or a name that's blank or has
+  control characters.
+- Two names are the same if they only differ in case, in the kind or number of spaces between words, or in
+  characters that can't be seen. For features, spaces and dashes don't count at all, so "Tow bar",
+  "tow-bar" and "towbar" are three spellings of one feature.
+- A message about a name gives the code of any character that's hard to spot, as in "tow<U+00A0>bar".
 - Amounts are printed with no currency sign.

@@ -1,8 +1,8 @@
 // The input file: who shares the car, and what they can choose from.
 import json { Json }
-import unicode
 import ./catalog { AddOn, Band, Car, Catalog, Name, Risk, Seats }
 import ./groups
+import ./spelling { quoted }
 
 // This limit keeps the whole street's mileage cost within a Money.
 pub type OwnMiles = Int where 0 <= it <= 10_000_000
@@ -53,8 +53,8 @@ pub fn parse(source: [u8]) -> Street {
 fn check_unique(kind: Str, names: [Name]) {
   var seen = Set<Text>()
   for name in names {
-    if not seen.add(unicode.name_key(name)) {
-      fail Mistake { message: "two {kind} are named \"{name}\"" }
+    if not seen.add(spelling.name_key(name)) {
+      fail Mistake { message: "two {kind} are named {quoted(name)}" }
     }
   }
 }
@@ -63,7 +63,7 @@ fn check_cars_are_listed(item: Str, wanted: List<Text>?, cars: [Car]) {
   names = wanted else return
   for name in names {
     if not cars.any(car => car.name == name) {
-      fail Mistake { message: "\"{item}\" is for the car \"{name}\", which isn't listed" }
+      fail Mistake { message: "{quoted(item)} is for the car {quoted(name)}, which isn't listed" }
     }
   }
 }
@@ -72,9 +72,11 @@ fn check_cars_are_listed(item: Str, wanted: List<Text>?, cars: [Car]) {
 fn check_spelling(features: [Name]) {
   var spellings = Map<Text, Text>()
   for feature in features {
-    first = spellings.get_or_insert(unicode.name_key(feature), feature)
+    first = spellings.get_or_insert(spelling.feature_key(feature), feature)
     if first != feature {
-      fail Mistake { message: "\"{first}\" is also spelled \"{feature}\", so choose one spelling" }
+      fail Mistake {
+        message: "{quoted(first)} is also spelled {quoted(feature)}, so choose one spelling",
+      }
     }
   }
 }

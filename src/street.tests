@@ -1,3 +1,5 @@
+import unicode
+
 const example: [u8] = embed "../examples/street.json"
 
 // Returns what's wrong with the example after one edit.
