@@ -63,6 +63,10 @@ test "no name that's printed can be blank, break a line or control the terminal"
     == "\"{place}\": must be a name on one line"
 }
 
+test "a name that's only a zero-width space is blank" {
+  expect mistake_after("Ann", "\u{200b}") == `"neighbors[0].name": must be a name on one line`
+}
+
 test "a feature that's spelled two ways is refused wherever the second is" {
   expect mistake_after(`2020, "features": ["tow`, `2020, "features": ["Tow`)
     == `"Tow bar" is also spelled "tow bar", so choose one spelling`
