@@ -113,6 +113,16 @@ fn printable_chars_with(property: Str) -> List<Char> {
   chars_with(property).filter(c => not c.is_unsafe_to_print())
 }
 
+test "a name needs a character that can be seen, and then may have any that can't" {
+  blanks = printable_chars_with("White_Space")
+    + printable_chars_with("Default_Ignorable_Code_Point")
+    + ['\u{2800}']  // The Braille cell with no dots.
+  for blank in blanks {
+    expect ["{blank}", "{blank} {blank}", "\u{200b}{blank}"].all(text => Name.of(text) is none)
+    expect ["{blank}A", "李{blank}", "👩{blank}👧"].all(text => Name.of(text) is not none)
+  }
+}
+
 // Ways to type or paste two words that a reader would take for "{first} {second}".
 fn retypings(first: Str, second: Str) -> List<Text> {
   plain = "{first} {second}"
