@@ -1,12 +1,12 @@
 // What's for sale: cars, add-ons and insurance bands. Every price is for the same period.
 import json { Json }
-import unicode
+import ./spelling
 
 // Names are printed as they are, so one can't be allowed to break a line or control the terminal.
 pub type Name = Text where is_name(it), "must be a name on one line"
 
 fn is_name(text: Str) -> Bool {
-  not unicode.trim(text).is_empty() and not text.char_list().any(c => c.is_unsafe_to_print())
+  not spelling.looks_blank(text) and not text.char_list().any(c => c.is_unsafe_to_print())
 }
 
 pub type Money = Decimal(2)

@@ -2,10 +2,16 @@
 // for a plain space.
 import unicode
 
+const empty_braille_cell: Char = '\u{2800}'
+
+fn is_invisible(c: Char) -> Bool { unicode.is_default_ignorable(c) or c == empty_braille_cell }
+
+pub fn looks_blank(name: Str) -> Bool { name.char_list().all(c => c.is_space() or is_invisible(c)) }
+
 fn visible_words(name: Str) -> Text {
   var visible = ""
   for c in name.chars {
-    if not unicode.is_default_ignorable(c) { visible.push_char(c) }
+    if not is_invisible(c) { visible.push_char(c) }
   }
 
   unicode.words(visible).join(" ")
@@ -33,7 +39,7 @@ pub fn quoted(name: Str) -> Text {
 fn is_hard_to_spot(c: Char) -> Bool {
   is_loose_accent = c is '\u{300}'..='\u{36f}'
   is_odd_separator = separates_words(c) and c is not ' ' | '-'
-  unicode.is_default_ignorable(c) or is_loose_accent or is_odd_separator
+  is_invisible(c) or is_loose_accent or is_odd_separator
 }
 
 expect quoted("porte-vélos 2") == `"porte-vélos 2"`
