@@ -49,13 +49,60 @@ Car is Json
 AddOn is Json
 Band is Json
 
-pub data Catalog { cars: List<Car>, add_ons: List<AddOn>, bands: List<Band> }
+// A car, and what's sold for it.
+pub data Offer { car: Car, add_ons: List<AddOn>, bands: List<Band> }
 
-pub fn AddOn.fits(self, car: Car) -> Bool {
+pub type Catalog {
+  pub readonly cars: List<Car>,
+  pub readonly add_ons: List<AddOn>,
+  pub readonly bands: List<Band>,
+  // The same, arranged by car just once, since up to a million subgroups look through it.
+  pub readonly offers: List<Offer>,
+}
+  claim @offers.size == @cars.size
+  claim every at, car in @cars { @offers[at].car == car }
+  claim every offer in @offers { is_offer_from(offer, @add_ons, @bands) }
+
+// The offer has all that's sold for its car, and nothing else.
+pub spec fn is_offer_from(offer: Offer, add_ons: [AddOn], bands: [Band]) -> Bool {
+  (every add_on: AddOn {
+    offer.add_ons.has(add_on) == (add_ons.has(add_on) and is_for(add_on.cars, offer.car))
+  })
+    and every band: Band {
+      offer.bands.has(band) == (bands.has(band) and is_for(band.cars, offer.car))
+    }
+}
+
+pub spec fn is_for(cars: List<Text>?, car: Car) -> Bool {
+  not (cars is some(names) and not names.has(car.name))
+}
+
+pub fn Catalog.new(
+  take cars: List<Car>,
+  take add_ons: List<AddOn>,
+  take bands: List<Band>,
+) -> Catalog {
+  claim result.cars == old cars and result.add_ons == old add_ons and result.bands == old bands
+
+  offers = cars.map(car => offer_for(car, add_ons, bands))
+  Catalog { cars, add_ons, bands, offers }
+}
+
+fn offer_for(car: Car, add_ons: [AddOn], bands: [Band]) -> Offer {
+  claim result.car == car and is_offer_from(result, add_ons, bands)
+
+  Offer {
+    car,
+    add_ons: add_ons.filter(add_on => add_on.fits(car)),
+    bands: bands.filter(band => band.insures(car)),
+  }
+}
+
+fn AddOn.fits(self, car: Car) -> Bool {
   if @cars is some(names) { names.has(car.name) } else { true }
 }
 
-pub fn Band.insures(self, car: Car) -> Bool {
+fn Band.insures(self, car: Car) -> Bool {
   if @cars is some(names) { names.has(car.name) } else { true }
 }
 

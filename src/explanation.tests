@@ -2,7 +2,7 @@ import ./catalog { AddOn, Band, Car, Catalog }
 import ./street { Neighbor }
 
 fn explained(neighbors: [Neighbor], person: Person) -> List<Text> {
-  catalog = Catalog {
+  catalog = Catalog(
     cars: [
       Car { name: "small", seats: 4, price: 100, per_mile: 0.5 },
       Car { name: "van", seats: 7, price: 300, per_mile: 0.25, features: ["rack"] },
@@ -13,7 +13,7 @@ fn explained(neighbors: [Neighbor], person: Person) -> List<Text> {
       AddOn { name: "tow bar", price: 40, cars: ["van"] },
     ],
     bands: [Band { name: "basic", price: 50 }, Band { name: "full", price: 90, max_risk: 1 }],
-  }
+  )
 
   street = Street { neighbors: copy neighbors, catalog }
   shared = split.split(street)

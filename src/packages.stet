@@ -1,7 +1,7 @@
 // Finds the cheapest package that meets a set of needs.
 part proofs/packages
 
-import ./catalog { AddOn, Band, Car, Catalog, Miles, Money, Name, Risk, Seats }
+import ./catalog { AddOn, Band, Car, Catalog, Miles, Money, Name, Offer, Risk, Seats, is_for }
 
 // What one neighbor needs, or several together.
 pub data Needs { seats: Seats, miles: Miles, risk: Risk, features: List<Name> }
@@ -55,10 +55,6 @@ spec fn add_ons_suit(add_ons: [AddOn], car: Car, on_offer: [AddOn], features: [N
     }
 }
 
-spec fn is_for(cars: List<Text>?, car: Car) -> Bool {
-  not (cars is some(names) and not names.has(car.name))
-}
-
 pub spec fn price(package: Package) -> Int {
   mileage = mileage_price(package)
   package.car.price.units + add_ons_price(package.add_ons) + package.band.price.units + mileage
@@ -86,8 +82,8 @@ pub fn cheapest(catalog: Catalog, needs: Needs) -> Package? {
   }
 
   var best: Package? = none
-  for car in catalog.cars {
-    package = cheapest_with(car, catalog, needs) else continue
+  for offer in catalog.offers {
+    package = cheapest_with(offer, catalog, needs) else continue
     if best is some(rival) and rival.cost() <= package.cost() { continue }
     best = package
   }
@@ -96,33 +92,34 @@ pub fn cheapest(catalog: Catalog, needs: Needs) -> Package? {
 }
 
 // Once the car is chosen, the band and each add-on can be chosen without regard to the others.
-fn cheapest_with(car: Car, catalog: Catalog, needs: Needs) -> Package? {
-  proved require catalog.cars.has(car)
+fn cheapest_with(offer: Offer, catalog: Catalog, needs: Needs) -> Package? {
+  proved require catalog.offers.has(offer)
   claim if result is some(found) { is_adequate(found, catalog, needs) }
   claim every other: Package {
-    if is_adequate(other, catalog, needs) and other.car == car {
+    if is_adequate(other, catalog, needs) and other.car == offer.car {
       result is some(found) and price(found) <= price(other)
     }
   }
 
+  car = offer.car
   if car.seats < needs.seats { return none }
-  band = try cheapest_band(car, catalog.bands, needs)
-  add_ons = try cheapest_add_ons(car, catalog.add_ons, needs.features)
+  band = try cheapest_band(car, offer.bands, needs)
+  add_ons = try cheapest_add_ons(car, offer.add_ons, needs.features)
   Package { car, add_ons, band, miles: needs.miles }
 }
 
 fn cheapest_band(car: Car, bands: [Band], needs: Needs) -> Band? {
+  proved require every band in bands { is_for(band.cars, car) }
   claim if result is some(found) { band_suits(found, car, bands, needs) }
   claim every other in bands {
     if band_suits(other, car, bands, needs) { result is some(found) and found.price <= other.price }
   }
 
-  bands
-    .filter(band => band.allows(needs.risk, needs.miles) and band.insures(car))
-    .min_by(band => band.price)
+  bands.filter(band => band.allows(needs.risk, needs.miles)).min_by(band => band.price)
 }
 
 fn cheapest_add_ons(car: Car, on_offer: [AddOn], features: [Name]) -> List<AddOn>? {
+  proved require every add_on in on_offer { is_for(add_on.cars, car) }
   claim if result is some(found) { add_ons_suit(found, car, on_offer, features) }
   claim every other: List<AddOn> {
     if add_ons_suit(other, car, on_offer, features) {
@@ -154,6 +151,7 @@ fn cheapest_add_ons(car: Car, on_offer: [AddOn], features: [Name]) -> List<AddOn
 }
 
 fn cheapest_add_on(car: Car, on_offer: [AddOn], feature: Name) -> AddOn? {
+  proved require every add_on in on_offer { is_for(add_on.cars, car) }
   claim if result is some(found) {
     on_offer.has(found)
       and found.name == feature
@@ -163,7 +161,5 @@ fn cheapest_add_on(car: Car, on_offer: [AddOn], feature: Name) -> AddOn? {
     every other in on_offer { not (other.name == feature and is_for(other.cars, car)) }
   }
 
-  on_offer
-    .filter(add_on => add_on.name == feature and add_on.fits(car))
-    .min_by(add_on => add_on.price)
+  on_offer.filter(add_on => add_on.name == feature).min_by(add_on => add_on.price)
 }

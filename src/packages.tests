@@ -1,5 +1,5 @@
 fn showroom() -> Catalog {
-  Catalog {
+  Catalog(
     cars: [
       Car { name: "hatchback", seats: 5, price: 2000, per_mile: 0.20 },
       Car { name: "hybrid", seats: 5, price: 3000, per_mile: 0.10 },
@@ -15,7 +15,7 @@ fn showroom() -> Catalog {
       Band { name: "low mileage", price: 400, max_miles: 5000 },
       Band { name: "young driver", price: 1500, max_risk: 2, cars: ["hybrid"] },
     ],
-  }
+  )
 }
 
 fn quote(seats: Seats = 1, miles: Miles = 0, risk: Risk = 0, features: List<Name> = []) -> Text {

@@ -72,7 +72,7 @@ pub fn DrawnStreet.street(self) -> Street {
     bands.push(Band { name: "any driver", price, max_risk: 2 })
   }
 
-  Street { neighbors, catalog: Catalog { cars, add_ons, bands } }
+  Street { neighbors, catalog: Catalog(cars, add_ons, bands) }
 }
 
 // A street for which there's always a package.
@@ -129,18 +129,18 @@ pub fn busy_street(seed: Int) -> Street {
     cars: draw_cars(edit rng),
   })
 
-  Street { neighbors, catalog: Catalog { cars, add_ons, bands } }
+  Street { neighbors, catalog: Catalog(cars, add_ons, bands) }
 }
 
 // A busy street that also has a costly car, add-ons and band that together suit anyone.
 pub fn served_busy_street(seed: Int) -> Street {
-  var street = busy_street(seed)
-  price = street.catalog.cars.map(car => car.price).max() else panic("there are cars")
-  per_mile = street.catalog.cars.sum(car => car.per_mile)
-  street.catalog.cars.push(Car { name: "bus", seats: 3, price, per_mile })
-  street.catalog.add_ons += busy_features.map(name => AddOn { name, price, cars: ["bus"] })
-  street.catalog.bands.push(Band { name: "any driver", price, max_risk: 2 })
-  street
+  Street { neighbors, catalog } = busy_street(seed)
+  price = catalog.cars.map(car => car.price).max() else panic("there are cars")
+  per_mile = catalog.cars.sum(car => car.per_mile)
+  cars = catalog.cars + [Car { name: "bus", seats: 3, price, per_mile }]
+  add_ons = catalog.add_ons + busy_features.map(name => AddOn { name, price, cars: ["bus"] })
+  bands = catalog.bands + [Band { name: "any driver", price, max_risk: 2 }]
+  Street { neighbors, catalog: Catalog(cars, add_ons, bands) }
 }
 
 fn field(name: Str, value: Str) -> Text { "\"{name}\": {value}" }

@@ -44,10 +44,7 @@ pub fn parse(source: [u8]) -> Street {
       + file.add_ons.map(add_on => add_on.name)
   )
 
-  Street {
-    neighbors: file.neighbors,
-    catalog: Catalog { cars: file.cars, add_ons: file.add_ons, bands: file.insurance },
-  }
+  Street { neighbors: file.neighbors, catalog: Catalog(file.cars, file.add_ons, file.insurance) }
 }
 
 fn check_unique(kind: Str, names: [Name]) {
