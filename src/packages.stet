@@ -6,8 +6,9 @@ import ./catalog { AddOn, Band, Car, Catalog, Miles, Money, Name, Offer, Risk, S
 // What one neighbor needs, or several together.
 pub data Needs { seats: Seats, miles: Miles, risk: Risk, features: List<Name> }
 
-// One car with its add-ons and its insurance, driven for some miles.
-pub data Package { car: Car, add_ons: List<AddOn>, band: Band, miles: Miles }
+// One car with its add-ons and its insurance, driven for some miles. It borrows them from the
+// catalog, since one is made for every car for every subgroup.
+pub data Package { car: read Car, add_ons: List<read AddOn>, band: read Band, miles: Miles }
 
 // A package's cost, part by part, in cents.
 pub data Itemized { car: Int = 0, add_ons: Int = 0, insurance: Int = 0, mileage: Int = 0 }
@@ -76,6 +77,7 @@ spec fn add_ons_price(add_ons: [AddOn]) -> Int { add_ons.sum(add_on => add_on.pr
 
 // Returns none if no package meets the needs. A tie goes to the car that's listed first.
 pub fn cheapest(catalog: Catalog, needs: Needs) -> Package? {
+  from catalog
   claim if result is some(found) { is_adequate(found, catalog, needs) }
   claim every other: Package {
     if is_adequate(other, catalog, needs) { result is some(found) and price(found) <= price(other) }
@@ -93,6 +95,7 @@ pub fn cheapest(catalog: Catalog, needs: Needs) -> Package? {
 
 // Once the car is chosen, the band and each add-on can be chosen without regard to the others.
 fn cheapest_with(offer: Offer, catalog: Catalog, needs: Needs) -> Package? {
+  from offer
   proved require catalog.offers.has(offer)
   claim if result is some(found) { is_adequate(found, catalog, needs) }
   claim every other: Package {
@@ -108,17 +111,25 @@ fn cheapest_with(offer: Offer, catalog: Catalog, needs: Needs) -> Package? {
   Package { car, add_ons, band, miles: needs.miles }
 }
 
-fn cheapest_band(car: Car, bands: [Band], needs: Needs) -> Band? {
+fn cheapest_band(car: Car, bands: [Band], needs: Needs) -> read Band? {
+  from bands
   proved require every band in bands { is_for(band.cars, car) }
   claim if result is some(found) { band_suits(found, car, bands, needs) }
   claim every other in bands {
     if band_suits(other, car, bands, needs) { result is some(found) and found.price <= other.price }
   }
 
-  bands.filter(band => band.allows(needs.risk, needs.miles)).min_by(band => band.price)
+  var best: read Band? = none
+  for band in bands {
+    if best is some(rival) and rival.price <= band.price { continue }
+    if band.allows(needs.risk, needs.miles) { best = band }
+  }
+
+  best
 }
 
-fn cheapest_add_ons(car: Car, on_offer: [AddOn], features: [Name]) -> List<AddOn>? {
+fn cheapest_add_ons(car: Car, on_offer: [AddOn], features: [Name]) -> List<read AddOn>? {
+  from on_offer
   proved require every add_on in on_offer { is_for(add_on.cars, car) }
   claim if result is some(found) { add_ons_suit(found, car, on_offer, features) }
   claim every other: List<AddOn> {
@@ -127,7 +138,7 @@ fn cheapest_add_ons(car: Car, on_offer: [AddOn], features: [Name]) -> List<AddOn
     }
   }
 
-  var chosen = List<AddOn>()
+  var chosen = List<read AddOn>()
   for feature in features {
     invariant every add_on in chosen {
       features.has(add_on.name)
@@ -150,7 +161,8 @@ fn cheapest_add_ons(car: Car, on_offer: [AddOn], features: [Name]) -> List<AddOn
   chosen
 }
 
-fn cheapest_add_on(car: Car, on_offer: [AddOn], feature: Name) -> AddOn? {
+fn cheapest_add_on(car: Car, on_offer: [AddOn], feature: Name) -> read AddOn? {
+  from on_offer
   proved require every add_on in on_offer { is_for(add_on.cars, car) }
   claim if result is some(found) {
     on_offer.has(found)
@@ -161,5 +173,11 @@ fn cheapest_add_on(car: Car, on_offer: [AddOn], feature: Name) -> AddOn? {
     every other in on_offer { not (other.name == feature and is_for(other.cars, car)) }
   }
 
-  on_offer.filter(add_on => add_on.name == feature).min_by(add_on => add_on.price)
+  var best: read AddOn? = none
+  for add_on in on_offer {
+    if best is some(rival) and rival.price <= add_on.price { continue }
+    if add_on.name == feature { best = add_on }
+  }
+
+  best
 }
