@@ -64,6 +64,9 @@ pub fn of(shared: Split) -> List<Breakdown> {
   claim result.size == shared.bills.size
   claim every person, row in result { row.cents.sum() == shared.bills[person] }
   claim every person, row in result { has_average_parts(row, shared, person) }
+  claim every row in result {
+    rounding.follows_rule(row.shares, shapley.factorial(shared.bills.size), row.cents)
+  }
 
   people = shared.bills.size
   by_part = Part.all.map(part => shapley.added_costs(part.of_each(shared.costs), people))

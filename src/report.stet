@@ -38,7 +38,9 @@ pub fn write<E>(street: Street, shared: Split, print: fn(Str) fails E) {
   }
 
   claim if succeeds {
-    write_package returned _ and has_shown_every_saving(street, shared)
+    write_package returned _
+      and write_bills(street, shared, _) returned _
+      and has_shown_every_saving(street, shared)
   }
 
   write_package(split.known_package(street, groups.everyone(street.neighbors.size)), print)
@@ -71,6 +73,8 @@ pub fn write_subgroups<E>(street: Street, print: fn(Str) fails E) {
 }
 
 fn write_package<E>(package: Package, print: fn(Str) fails E) {
+  claim if succeeds { write_table(package_rows(package), _, _) returned _ }
+
   print("THE CHEAPEST PACKAGE FOR EVERYONE")
   write_table(package_rows(package), [:left, :left, :right], print)
 }
@@ -106,6 +110,8 @@ spec fn lists(row: [Text], name: Str, amount: Str) -> Bool {
 }
 
 fn write_bills<E>(street: Street, shared: Split, print: fn(Str) fails E) {
+  claim if succeeds { write_table(bill_rows(street, shared), _, _) returned _ }
+
   print("BILLS")
   write_table(bill_rows(street, shared), [:left, :right], print)
   print("")
@@ -119,11 +125,13 @@ fn bill_rows(street: Street, shared: Split) -> List<List<Text>> {
   claim result.size == street.neighbors.size + 2
   claim every person, neighbor in street.neighbors {
     row = result[person + 1]
-    exact = wording.exact_cents(shared.shares[person], shapley.order_count(street.neighbors.size))
+    orders = shapley.order_count(street.neighbors.size)
+    exact = wording.exact_cents(shared.shares[person], orders)
+    pays_more = shared.bills[person] * orders > shared.shares[person]
     row.size == 3
       and row[0] == neighbor.name
       and row[1] == cents(shared.bills[person])
-      and row[2].starts_with(exact)
+      and row[2] == if pays_more { "{exact}, rounded up" } else { exact }
   }
 
   claim result[result.size - 1].get(1) == cents(shared.costs[shared.costs.size - 1].total())
