@@ -7,6 +7,9 @@
   adds seats. A car that's sold with a bundle can be listed as another car.
 - **Is a subgroup compared with its bills, or with its shares before rounding?** With its bills, since
   those are what it pays. So a leftover cent can be enough to get a subgroup listed.
+- **Should a feature that no neighbor needs be refused, or pointed out?** It's accepted, so that a car can
+  be listed with all that it has. But then a car's "tow bra" isn't noticed as a slip for "tow bar": the car
+  is priced as if it had no tow bar, which can change every bill.
 
 ## Rules that must always hold
 1. The bills add up to the real cost of our package, to the cent.
@@ -34,7 +37,7 @@
   column can miss the package's price for that part by a few cents. A part can be negative, and the report
   then says why.
 - The file is refused if it has an unknown field, two neighbors or two cars with the same name, an add-on
-  or band for a car that isn't listed, a feature that's spelled two ways, or a name that's blank or has
+  or band for a car that isn't listed, a feature that's spelled two ways, or a name that looks blank or has
   control characters.
 - Two names are the same if they only differ in case, in the kind or number of spaces between words, or in
   characters that can't be seen. For features, spaces and dashes don't count at all, so "Tow bar",

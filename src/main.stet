@@ -1,7 +1,7 @@
 // fair-shares [--subgroups] [FILE]
 //
 // Exits with 1 if no package suits the neighbors, 2 for a mistake in the command or its input, and
-// 3 if output was lost.
+// 3 if output was lost. A closed pipe ends it with 141.
 import cli
 import io
 import system
