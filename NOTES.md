@@ -1,15 +1,7 @@
 # Notes
 
 ## Open questions
-- **How many neighbors?** SPEC.md gives no limit, but each neighbor doubles the number of subgroups.
-  More than 20 (a million subgroups) are refused, rather than estimated.
-- **Can one add-on meet several needs?** Here it can't. Each add-on supplies one feature, and none
-  adds seats. A car that's sold with a bundle can be listed as another car.
-- **Is a subgroup compared with its bills, or with its shares before rounding?** With its bills, since
-  those are what it pays. So a leftover cent can be enough to get a subgroup listed.
-- **Should a feature that no neighbor needs be refused, or pointed out?** It's accepted, so that a car can
-  be listed with all that it has. But then a car's "tow bra" isn't noticed as a slip for "tow bar": the car
-  is priced as if it had no tow bar, which can change every bill.
+None.
 
 ## Rules that must always hold
 1. The bills add up to the real cost of our package, to the cent.
@@ -19,8 +11,12 @@
 5. Each subgroup is priced at a package that meets all of its members' needs, and no cheaper one does.
 6. We're told of every subgroup that would pay less alone, and of no other, each with its cheaper package.
 7. Nobody is paid to use the car: no bill is negative.
+8. We're told of every feature on offer that none of us needs, once each, and of no other.
+9. Pointing out such a feature changes no package, bill or exit code.
 
 ## Other rules
+- More than 20 neighbors are refused, rather than given estimated shares.
+- An add-on supplies one feature and no seats. A car that's sold with a bundle can be listed as another car.
 - "The real cost" is that of the cheapest package that suits everyone. Nobody can choose a dearer one.
 - A subgroup that goes alone buys one car. It isn't priced as splitting further into several, but each of
   those smaller groups is checked too.
@@ -29,6 +25,7 @@
 - A package's mileage is charged once, to the nearest cent, and half a cent rounds up.
 - Among cars, bands or add-ons that cost the same, the one listed first is chosen. That can change the
   explanation, but never a bill.
+- A subgroup is compared with its rounded bills, so a leftover cent can be enough to get it listed.
 - A subgroup that would pay exactly the same alone isn't listed. The largest saving comes first, and a
   saving that's only due to leftover cents says so.
 - Between subgroups with the same saving, or of the same size under `--subgroups`, look at the last-listed
@@ -41,6 +38,13 @@
   control characters.
 - Two names are the same if they only differ in case, in the kind or number of spaces between words, or in
   characters that can't be seen. For features, spaces and dashes don't count at all, so "Tow bar",
-  "tow-bar" and "towbar" are three spellings of one feature.
+  "tow-bar" and "towbar" are three spellings of one feature. A look-alike letter from another alphabet
+  makes a different name.
 - A message about a name gives the code of any character that's hard to spot, as in "tow<U+00A0>bar".
+- Features that nobody needs are quoted in the same way. They come in order of first mention, reading the
+  cars and then the add-ons, and each line names each car that has the feature once, in the file's order.
+- A feature is on offer even if its car suits nobody, or its add-on fits no car.
+- The section on those features follows the subgroups that would pay less alone, and comes before the list
+  that `--subgroups` adds. If no package suits everyone, it follows that message on standard error. A file
+  that's refused gets no such section.
 - Amounts are printed with no currency sign.
