@@ -98,6 +98,55 @@ test "needs that no package meets are traced to the neighbors who have them" wit
   })
 }
 
+fn nobody_needs(features: [Str]) -> Text {
+  "FEATURES THAT NOBODY NEEDS\n  {features.join("\n  ")}\n"
+    + "  If one of these is meant to meet a need, give both the same name and run this again.\n"
+}
+
+fn example_with_built_in(features: Str) -> Text {
+  example_with(`0.155, "features": ["tow bar"]`, `0.155, "features": ` + features)
+}
+
+test "a slip in a feature is pointed out, after the report for a car without it" with scenarios {
+  with_tool(() => {
+    without = run_command("", input: example_with_built_in("[]")).stdout
+    expect without.contains("Ann        3,017.87") and without.contains("Ben        2,934.67")
+    for slip in ["tow bra", "tow bars", "tow_bar", "t\u{43e}w bar"] {
+      expect run_command("", input: example_with_built_in("[\"{slip}\"]")) == CommandResult {
+        stdout: without + "\n" + nobody_needs(["\"{slip}\": built into estate"]),
+      }
+    }
+  })
+}
+
+// The add-ons come first in this file. The coupe suits nobody, and the rack fits no car.
+const many_extras: [u8] = embed "../examples/extras.json"
+const many_extras_report: [u8] = embed "../examples/extras.txt"
+
+test "each feature that nobody needs has one line, before the list of subgroups" with scenarios {
+  with_tool(() => {
+    expect run_command("--subgroups", input: many_extras.utf8_lossy())
+      == CommandResult { stdout: many_extras_report.utf8_lossy() }
+  })
+}
+
+test "a feature that's pointed out has codes for what's hard to spot" with scenarios {
+  with_tool(() => {
+    answer = run_command("", input: example_with_built_in(`["t\u043ew bar", "sun\u00a0roof"]`))
+    expect answer.stdout.ends_with(nobody_needs([
+      "\"t\u{43e}w bar\": built into estate",
+      `"sun<U+00A0>roof": built into estate`,
+    ]))
+  })
+}
+
+test "a file that's refused has no feature pointed out" with scenarios {
+  with_tool(() => {
+    expect run_command("", input: example_with_built_in(`["towbar", "sunroof"]`))
+      == refusal(2, `"tow bar" is also spelled "towbar", so choose one spelling`)
+  })
+}
+
 test "input that's missing or wrong exits with 2" with scenarios {
   with_tool(() => {
     expect run_command("x") == refusal(2, `"x": no such file or folder`)

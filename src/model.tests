@@ -310,6 +310,32 @@ fn Model.breakaways_section(self) -> List<Text> {
   lines
 }
 
+// The features have to be ASCII.
+pub fn Model.unneeded_section(self) -> List<Text> {
+  (cars, add_ons) = (@street.catalog.cars, @street.catalog.add_ons.map(add_on => add_on.name))
+  var lines = List<Text>()
+  for feature in cars.flat_map(car => car.features) + add_ons {
+    if features_of(@street.neighbors).has(feature) { continue }
+    having = cars.filter(car => car.features.has(feature))
+    var line = "  \"{feature}\":"
+    for at, car in having {
+      line += if at == 0 { " built into" } else if at == having.size - 1 { " and" } else { "," }
+      line += " {car.name}"
+    }
+
+    if add_ons.has(feature) {
+      line += if having.is_empty() { " sold as an add-on" } else { "; sold as an add-on" }
+    }
+
+    lines.push_unique(line)
+  }
+
+  if lines.is_empty() { return [] }
+  ["FEATURES THAT NOBODY NEEDS"]
+    + lines
+    + ["  If one of these is meant to meet a need, give both the same name and run this again."]
+}
+
 // Why there's no report, if there's none.
 pub fn Model.refusal(self) -> Text? {
   if @quotes[@everyone()] is not none { return none }
@@ -320,7 +346,8 @@ pub fn Model.refusal(self) -> Text? {
 pub fn Model.report(self) -> List<Text> {
   var lines = @package_section() + [""] + @bills_section() + [""] + @parts_section()
   for person in 0..@street.neighbors.size { lines += [""] + @explanation(person) }
-  lines + [""] + @breakaways_section()
+  lines += [""] + @breakaways_section()
+  if @unneeded_section().is_empty() { lines } else { lines + [""] + @unneeded_section() }
 }
 
 // What --subgroups adds to the report.

@@ -2,12 +2,15 @@
 import unicode { Align }
 import ./breakaways { Breakaway, owed_by }
 import ./breakdown { Breakdown, Part }
+import ./catalog { Name }
 import ./explanation
 import ./groups
 import ./packages { Package, price }
 import ./shapley
+import ./spelling
 import ./split { Split, is_split_of, serves }
 import ./street { Street }
+import ./unneeded { Sources }
 import ./wording { cents, money }
 
 // If any package at all would suit a group for less than its bills, that group has been told.
@@ -41,6 +44,7 @@ pub fn write<E>(street: Street, shared: Split, print: fn(Str) fails E) {
     write_package returned _
       and write_bills(street, shared, _) returned _
       and has_shown_every_saving(street, shared)
+      and write_optional_section(unneeded_section(street), _) returned _
   }
 
   write_package(split.known_package(street, groups.everyone(street.neighbors.size)), print)
@@ -56,6 +60,7 @@ pub fn write<E>(street: Street, shared: Split, print: fn(Str) fails E) {
 
   print("")
   write_breakaways(street, shared, print)
+  write_optional_section(unneeded_section(street), print)
 }
 
 // Lists the prices that the shares come from, so that a doubtful neighbor can check them.
@@ -203,6 +208,40 @@ fn breakaway_headline(street: Street, shared: Split, breakaway: Breakaway, own: 
   billed = cents(breakaways.billed(shared.bills, breakaway.group))
   cause = if breakaway.is_from_rounding(shared) { ", only because of leftover cents" } else { "" }
   "{who} would pay {money(own.cost())} instead of {billed}, and save {cents(breakaway.saving)}{cause}:"
+}
+
+// Returns no lines if every feature on offer is needed.
+pub fn unneeded_section(street: Street) -> List<Text> {
+  claim result.is_empty() == every feature: Name { not unneeded.is_unneeded(feature, street) }
+
+  // Between the heading and the advice, each feature has one line, and there's no other.
+  claim if not result.is_empty() { result.size == unneeded.find(street).size + 2 }
+  claim every at, entry in unneeded.find(street).entry_list() {
+    result[at + 1] == unneeded_line(entry.key, entry.value)
+  }
+
+  found = unneeded.find(street)
+  if found.is_empty() { return [] }
+  var lines: List<Text> = ["FEATURES THAT NOBODY NEEDS"]
+  for feature, sources in found { lines.push(unneeded_line(feature, sources)) }
+  lines.push(
+    "  If one of these is meant to meet a need, give both the same name and run this again."
+  )
+  lines
+}
+
+fn unneeded_line(feature: Name, sources: Sources) -> Text {
+  cars = sources.cars.map(name => Text(name))
+  var ways = List<Text>()
+  if not cars.is_empty() { ways.push("built into {wording.listed(cars)}") }
+  if sources.is_add_on { ways.push("sold as an add-on") }
+  "  {spelling.quoted(feature)}: {ways.join("; ")}"
+}
+
+// A section with no lines is left out, along with the blank line above it.
+fn write_optional_section<E>(lines: [Text], print: fn(Str) fails E) {
+  if not lines.is_empty() { print("") }
+  for line in lines { print(line) }
 }
 
 fn write_table<E>(rows: [List<Text>], alignments: [Align], print: fn(Str) fails E) {

@@ -42,6 +42,8 @@ test "the report is the model's on streets that reach each of its rare cases" {
     "insurance +0.00",
     "above all for add-ons",
     "above all for insurance",
+    ": sold as an add-on",
+    ": built into coupe and van; sold as an add-on",
   ]
   expect rare.filter(words => not reports.contains(words)) == []
 
