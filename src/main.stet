@@ -42,6 +42,15 @@ fn report_error(exit_code: u8, message: Str) -> u8 {
   io.report(exit_code, "fair-shares: {system.unquoted_line(message)}")
 }
 
+// A slip in a feature's name may be the cause, so the message is followed by those nobody needs.
+fn report_no_package(street: Street, failure: NoPackage) -> u8 {
+  claim result == 1
+
+  exit_code = report_error(1, no_package_message(street, failure))
+  for line in report.unneeded_section(street) { io.print_error(line) }
+  exit_code
+}
+
 fn main() -> u8 {
   options = cli.read<Options>("fair-shares") catch e { return cli.report(e) }
   input = read_street(options.file) catch e {
@@ -53,7 +62,7 @@ fn main() -> u8 {
 
   print_report(input, options.subgroups) catch e {
     return match e {
-      NoPackage(failure) => report_error(1, no_package_message(input, failure))
+      NoPackage(failure) => report_no_package(input, failure)
       io.Error(failure) => report_error(3, "the output is incomplete: {failure}")
     }
   }

@@ -1,6 +1,7 @@
 // These tests run the real main on a simulated machine.
 import tasks
 import server/scenarios { CommandResult, run_command, start_command }
+import ./catalog { AddOn, Car, Catalog }
 import ./model { Model }
 import ./samples
 
@@ -42,7 +43,7 @@ fn expect_the_models_answer(input: Street) -> Int {
   expected = Model(input)
   answer = run_command("--subgroups", input: samples.file_for(input))
   if expected.refusal() is some(message) {
-    expect answer == refusal(1, message)
+    expect answer == refusal(1, ([message] + expected.unneeded_section()).join("\n"))
   } else {
     lines = expected.report() + expected.subgroups_section()
     expect answer == CommandResult { stdout: lines.join("\n") + "\n" }
@@ -137,6 +138,44 @@ test "a feature that's pointed out has codes for what's hard to spot" with scena
       "\"t\u{43e}w bar\": built into estate",
       `"sun<U+00A0>roof": built into estate`,
     ]))
+  })
+}
+
+test "when no package suits everyone, a slip is pointed out below the message" with scenarios {
+  with_tool(() => {
+    message = "no package meets the needs of Ann and Ben: 5,020 miles, 7 seats, tow bar"
+    stderr = "fair-shares: {message}\n" + nobody_needs([`"towhitch": sold as an add-on`])
+    input = example_with(`"name": "tow bar"`, `"name": "towhitch"`)
+    expect run_command("", input: input) == CommandResult { exit_code: 1, stderr }
+  })
+}
+
+// Gives every car a sunroof, which is also sold for nothing.
+fn with_sunroofs(input: Street) -> Street {
+  cars = input.catalog.cars.map(car => Car { ..car, features: car.features + ["sunroof"] })
+  add_ons = input.catalog.add_ons + [AddOn { name: "sunroof", price: 0 }]
+  Street { ..input, catalog: Catalog(cars, add_ons, input.catalog.bands) }
+}
+
+fn without_unneeded_section(output: Str) -> Text {
+  (above, some(rest)) = output.cut_text("FEATURES THAT NOBODY NEEDS\n") else return output
+  (_, some(below)) = rest.cut_text("run this again.\n") else panic("the section has an end")
+  "{above.trim_end()}\n{below}"
+}
+
+test "a feature that's pointed out changes no package, bill or exit code" with scenarios {
+  with_tool(() => {
+    for seed in 0..60 {
+      input = samples.busy_street(seed)
+      was = run_command("--subgroups", input: samples.file_for(input))
+      now = run_command("--subgroups", input: samples.file_for(with_sunroofs(input)))
+      expect now.exit_code == was.exit_code
+      expect without_unneeded_section(now.stdout) == without_unneeded_section(was.stdout)
+      expect without_unneeded_section(now.stderr) == without_unneeded_section(was.stderr)
+
+      line = `"sunroof": built into coupe, estate and van; sold as an add-on`
+      expect (now.stdout + now.stderr).count(line) == 1
+    }
   })
 }
 
