@@ -13,6 +13,13 @@ None.
 7. Nobody is paid to use the car: no bill is negative.
 8. We're told of every feature on offer that none of us needs, once each, and of no other.
 9. Pointing out such a feature changes no package, bill or exit code.
+10. Our final bills add up to the receipts, to the cent. None is negative, and mine is less than a cent from
+    the exact sum of my portions.
+11. After the listed payments, each of us has paid exactly our final bill. Nobody both pays and is paid, and
+    there are fewer payments than neighbors.
+12. If we drive as planned, and our receipts are all for the package and add up to its cost, the final bills
+    are the planned bills.
+13. Without `--settle`, the miles driven, receipts and transfers change nothing, unless they're refused.
 
 ## Other rules
 - More than 20 neighbors are refused, rather than given estimated shares.
@@ -44,7 +51,12 @@ None.
 - Features that nobody needs are quoted in the same way. They come in order of first mention, reading the
   cars and then the add-ons, and each line names each car that has the feature once, in the file's order.
 - A feature is on offer even if its car suits nobody, or its add-on fits no car.
-- The section on those features follows the subgroups that would pay less alone, and comes before the list
-  that `--subgroups` adds. If no package suits everyone, it follows that message on standard error. A file
-  that's refused gets no such section.
+- The section on those features follows the subgroups that would pay less alone, and comes before what
+  `--settle` and `--subgroups` add. If no package suits everyone, at the miles planned or driven, it follows
+  that message on standard error. A file that's refused gets no such section.
+- A receipt or a transfer that's refused is named by its place in its list, counting from 0, since names may
+  repeat. A receipt's name can't look blank or have control characters, like any other.
+- The order of the names in `among` doesn't matter: a tie for a leftover cent goes by the list of neighbors.
+  Among a final bill's three parts, it goes to the one furthest left.
+- A `driven` or an `among` that's `null` is taken to be left out.
 - Amounts are printed with no currency sign.
