@@ -134,7 +134,7 @@ pub fn busy_street(seed: Int) -> Street {
 
 // A busy street that also has a costly car, add-ons and band that together suit anyone.
 pub fn served_busy_street(seed: Int) -> Street {
-  Street { neighbors, catalog } = busy_street(seed)
+  Street { neighbors, catalog, .. } = busy_street(seed)
   price = catalog.cars.map(car => car.price).max() else panic("there are cars")
   per_mile = catalog.cars.sum(car => car.per_mile)
   cars = catalog.cars + [Car { name: "bus", seats: 3, price, per_mile }]

@@ -1,7 +1,8 @@
-// The input file: who shares the car, and what they can choose from.
+// The input file: who shares the car, what they can choose from, and how the year really went.
 import json { Json }
 import ./catalog { AddOn, Band, Car, Catalog, Name, Risk, Seats }
 import ./groups
+import ./ledger { Receipt, ReceiptEntry, Transfer, TransferEntry }
 import ./spelling { quoted }
 
 // This limit keeps the whole street's mileage cost within a Money.
@@ -13,18 +14,26 @@ pub data Neighbor {
   seats: Seats = 1,
   risk: Risk = 0,
   features: List<Name> = [],
+  driven: OwnMiles? = none,  // Their real miles, or none if they drove as planned.
 }
 
 pub type Neighbors = List<Neighbor>
   where 1 <= it.size <= groups.max_people, "must list 1 to 20 neighbors"
 
-pub data Street { neighbors: Neighbors, catalog: Catalog }
+pub data Street {
+  neighbors: Neighbors,
+  catalog: Catalog,
+  receipts: List<Receipt> = [],
+  transfers: List<Transfer> = [],
+}
 
 data StreetFile {
   neighbors: Neighbors,
   cars: List<Car>,
   add_ons: List<AddOn> = [],
   insurance: List<Band>,
+  receipts: List<ReceiptEntry> = [],
+  transfers: List<TransferEntry> = [],
 }
 
 Neighbor is Json
@@ -44,7 +53,14 @@ pub fn parse(source: [u8]) -> Street {
       + file.add_ons.map(add_on => add_on.name)
   )
 
-  Street { neighbors: file.neighbors, catalog: Catalog(file.cars, file.add_ons, file.insurance) }
+  receipts = ledger.read_receipts(file.receipts, file.neighbors)
+  transfers = ledger.read_transfers(file.transfers, file.neighbors)
+  Street {
+    neighbors: file.neighbors,
+    catalog: Catalog(file.cars, file.add_ons, file.insurance),
+    receipts,
+    transfers,
+  }
 }
 
 fn check_unique(kind: Str, names: [Name]) {
