@@ -1,7 +1,8 @@
 // Turns exact shares into whole cents that add up.
+import big { Integer }
 
 // No share moves by as much as a cent, and one is only rounded up ahead of another by the rule.
-pub spec fn follows_rule(numerators: [i128], denominator: Int, cents: [Int]) -> Bool {
+pub spec fn follows_rule(numerators: [Int], denominator: Int, cents: [Int]) -> Bool {
   denominator > 0
     and cents.size == numerators.size
     and every at, share in numerators {
@@ -31,42 +32,82 @@ pub fn round_to_total(numerators: [i128], denominator: Int, total: Int) -> List<
   claim result.sum() == total
   claim follows_rule(numerators, denominator, result)
 
-  var cents = numerators.map(numerator => Int(numerator.floor_div(denominator)))
-  var lost = numerators.map(numerator => Int(numerator.floor_mod(denominator)))
-  proof parts_add_up(numerators, denominator, cents, lost)
+  wide = numerators.map(numerator => Integer.from_i128(numerator))
+  prove values(wide) == numerators
+  round_big_to_total(wide, Integer.from_int(denominator), total)
+}
+
+pub spec fn values(numbers: [Integer]) -> [Int] { numbers.map(number => number.value()) }
+
+// `round_to_total`, for fractions whose terms may be of any size.
+pub fn round_big_to_total(numerators: [Integer], denominator: Integer, total: Int) -> List<Int> {
+  spec one_cent = denominator.value()
+  proved require -one_cent < total * one_cent - values(numerators).sum() < one_cent
+  claim result.sum() == total
+  claim follows_rule(values(numerators), one_cent, result)
+
+  var cents = List<Int>(), lost = List<Integer>()
+  for done, numerator in numerators {
+    invariant cents.size == done and lost.size == done
+    invariant every at in 0..done {
+      numerators[at].value() == cents[at] * one_cent + lost[at].value()
+        and 0 <= lost[at].value() < one_cent
+    }
+
+    division = numerator.div_rem_floor(denominator) else panic("the denominator is positive")
+    cents.push(division.quotient.to_int() else panic("a share's cents fit in an Int"))
+    lost.push(division.remainder)
+  }
+
   spec floors = cents
-  spec fractions = lost
+  spec fractions = values(lost)
+  proof parts_add_up(values(numerators), one_cent, floors, fractions)
   leftover = total - cents.sum()
   for given in 0..leftover {
     invariant cents.sum() == floors.sum() + given
-    invariant lost.sum() == fractions.sum() - given * denominator
+    invariant values(lost).sum() == fractions.sum() - given * one_cent
     invariant every at in 0..numerators.size {
-      (cents[at] == floors[at] and lost[at] == fractions[at])
+      (cents[at] == floors[at] and lost[at].value() == fractions[at])
         or (cents[at] == floors[at] + 1
-          and lost[at] == fractions[at] - denominator
+          and lost[at].value() == fractions[at] - one_cent
           and fractions[at] > 0)
     }
 
     // Each share that has had a cent ranks ahead of every share that hasn't.
     invariant every up in 0..numerators.size {
       every down in 0..numerators.size {
-        if lost[up] < 0 and lost[down] >= 0 {
+        if lost[up].value() < 0 and lost[down].value() >= 0 {
           has_priority(fractions[up], up, fractions[down], down)
         }
       }
     }
 
-    prove lost.sum() > 0
-    next = lost.find_max_by(amount => amount) else panic("a cent is left over, so there's a share")
-    prove lost[next] > 0  // So no share gets a second cent, and an exact one gets none.
+    prove values(lost).sum() > 0
+    next = first_largest(lost)
+    prove lost[next].value() > 0  // So no share gets a second cent, and an exact one gets none.
     cents[next] += 1
-    lost[next] -= denominator
+    lost[next] = lost[next].sub(denominator)
   }
 
   cents
 }
 
-proof fn parts_add_up(numerators: [i128], denominator: Int, cents: [Int], lost: [Int]) {
+fn first_largest(numbers: [Integer]) -> Int {
+  require not numbers.is_empty()
+  claim 0 <= result < numbers.size
+  claim every at, number in numbers {
+    at == result or has_priority(numbers[result].value(), result, number.value(), at)
+  }
+
+  var largest = 0
+  for at, number in numbers {
+    if number.compare(numbers[largest]) > 0 { largest = at }
+  }
+
+  largest
+}
+
+proof fn parts_add_up(numerators: [Int], denominator: Int, cents: [Int], lost: [Int]) {
   require cents.size == numerators.size, lost.size == numerators.size
   require every at, numerator in numerators { numerator == cents[at] * denominator + lost[at] }
   claim numerators.sum() == cents.sum() * denominator + lost.sum()

@@ -23,3 +23,10 @@ test "it agrees with sorting the fractions" (drawn: [i16], denominator: Denomina
   for (_, at) in queue[..total - expected.sum()] { expected[at] += 1 }
   expect round_to_total(drawn.map(numerator => i128(numerator)), denominator, total) == expected
 }
+
+test "fractions that only differ in their 200th bit are told apart" {
+  half = Integer.from_int(1).shl(199)
+  one = half.mul_int(2)
+  expect round_big_to_total([half.sub_int(1), half.add_int(1)], one, 1) == [0, 1]
+  expect round_big_to_total([half, half], one, 1) == [1, 0]
+}
