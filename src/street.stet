@@ -27,6 +27,15 @@ pub data Street {
   transfers: List<Transfer> = [],
 }
 
+// The same street, with everyone's `driven` in place of `miles`.
+pub fn Street.as_driven(self) -> Street {
+  neighbors = @neighbors.map(planned => {
+    Neighbor { ..planned, miles: planned.driven else planned.miles }
+  })
+
+  Street { ..self, neighbors }
+}
+
 data StreetFile {
   neighbors: Neighbors,
   cars: List<Car>,
