@@ -1,4 +1,4 @@
-// fair-shares [--subgroups] [FILE]
+// fair-shares [--settle] [--subgroups] [FILE]
 //
 // Exits with 1 if no package suits the neighbors, 2 for a mistake in the command or its input, and
 // 3 if output was lost. A closed pipe ends it with 141.
@@ -6,6 +6,7 @@ import cli
 import io
 import system
 import ./report
+import ./settlement { Settlement }
 import ./split { NoPackage }
 import ./street { Mistake, Street }
 import ./wording
@@ -13,6 +14,7 @@ import ./wording
 // Splits a shared car's costs by what each neighbor adds, averaged over every order of joining.
 data Options {
   file: cli.File?,  // JSON that lists the neighbors, cars, add-ons and insurance (default: stdin)
+  settle: Bool,     // also share out the receipts at the miles driven, and say who pays whom
   subgroups: Bool,  // also list the cheapest package for every subgroup
 }
 
@@ -24,11 +26,23 @@ fn read_street(file: cli.File?) -> Street {
   street.parse(source)
 }
 
-fn print_report(street: Street, lists_subgroups: Bool) {
+// The planned miles have a package, but those driven don't.
+data NoPackageAsDriven { cause: NoPackage }
+
+fn settle(street: Street) -> Settlement {
+  settlement.settle(street) catch cause { fail NoPackageAsDriven { cause } }
+}
+
+fn print_report(street: Street, options: Options) {
   shared = split.split(street)
+  settled = if options.settle { settle(street) } else { none }
   io.with_stdout(add => {
     report.write(street, shared, line => add("{line}\n"))
-    if lists_subgroups { report.write_subgroups(street, line => add("{line}\n")) }
+    if settled is some(year) {
+      report.write_settlement(street, year, line => add("{line}\n"))
+    }
+
+    if options.subgroups { report.write_subgroups(street, line => add("{line}\n")) }
   })
 }
 
@@ -43,10 +57,10 @@ fn report_error(exit_code: u8, message: Str) -> u8 {
 }
 
 // A slip in a feature's name may be the cause, so the message is followed by those nobody needs.
-fn report_no_package(street: Street, failure: NoPackage) -> u8 {
+fn report_no_package(street: Street, failure: NoPackage, prefix: Str = "") -> u8 {
   claim result == 1
 
-  exit_code = report_error(1, no_package_message(street, failure))
+  exit_code = report_error(1, prefix + no_package_message(street, failure))
   for line in report.unneeded_section(street) { io.print_error(line) }
   exit_code
 }
@@ -60,9 +74,11 @@ fn main() -> u8 {
     }
   }
 
-  print_report(input, options.subgroups) catch e {
+  print_report(input, options) catch e {
     return match e {
       NoPackage(failure) => report_no_package(input, failure)
+      NoPackageAsDriven { cause } =>
+        report_no_package(input.as_driven(), cause, "at the miles driven, ")
       io.Error(failure) => report_error(3, "the output is incomplete: {failure}")
     }
   }

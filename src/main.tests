@@ -186,6 +186,241 @@ test "a file that's refused has no feature pointed out" with scenarios {
   })
 }
 
+const year: [u8] = embed "../examples/year.json"
+const year_report: [u8] = embed "../examples/year.txt"
+
+fn year_with(from: Str, to: Str) -> Text { year.utf8_lossy().replace(from, to) }
+
+test "--settle adds two sections to the worked year's report" with scenarios {
+  with_tool(() => {
+    expect run_command("--settle", input: year.utf8_lossy())
+      == CommandResult { stdout: year_report.utf8_lossy() }
+  })
+}
+
+// Each list is its name and its entries.
+fn file_of(lists: [(Str, List<Str>)]) -> Text {
+  `{` + lists.map(((name, entries)) => "\"{name}\": [{entries.join(", ")}]").join(", ") + `}`
+}
+
+// The sections go between the usual report and the list of subgroups, and change neither.
+fn expect_settled(input: Str, sections: Str) {
+  with_tool(() => {
+    usual = run_command("", input: input).stdout
+    subgroups = run_command("--subgroups", input: input).stdout.replace(usual, "")
+    expect run_command("--settle", input: input)
+      == CommandResult { stdout: "{usual}\n{sections}\n" }
+    expect run_command("--subgroups --settle", input: input)
+      == CommandResult { stdout: "{usual}\n{sections}\n{subgroups}" }
+  })
+}
+
+test "a year with every kind of receipt, and transfers both ways" with scenarios {
+  input = file_of([
+    (
+      "neighbors",
+      [
+        `{"name": "Ann", "miles": 3000, "seats": 7, "driven": 2140}`,
+        `{"name": "Ben", "miles": 2020, "features": ["tow bar"]}`,
+        `{"name": "Cleo", "miles": 1510, "risk": 2, "driven": 0}`,
+        `{"name": "Dev", "miles": 9000, "driven": 12377}`,
+      ],
+    ),
+    (
+      "cars",
+      [
+        `{"name": "hatchback", "seats": 5, "price": 1800, "per_mile": 0.12}`,
+        `{"name": "estate", "seats": 5, "price": 2600, "per_mile": 0.155, "features": ["tow bar"]}`,
+        `{"name": "minivan", "seats": 7, "price": 3900, "per_mile": 0.34}`,
+      ],
+    ),
+    ("add_ons", [`{"name": "tow bar", "price": 250, "cars": ["minivan"]}`]),
+    (
+      "insurance",
+      [
+        `{"name": "low mileage", "price": 450, "max_miles": 6000}`,
+        `{"name": "standard", "price": 700}`,
+        `{"name": "new driver", "price": 1600, "max_risk": 2}`,
+      ],
+    ),
+    (
+      "receipts",
+      [
+        `{"name": "lease", "amount": 3900, "paid_by": "Ann", "split": "package"}`,
+        `{"name": "tow bar", "amount": 279.99, "paid_by": "Ben", "split": "package"}`,
+        `{"name": "insurance", "amount": 1712.4, "paid_by": "Cleo", "split": "package"}`,
+        `{"name": "fuel", "amount": 4800.17, "paid_by": "Ann", "split": "package"}`,
+        `{"name": "fuel", "amount": 1033.5, "paid_by": "Ben", "split": "package"}`,
+        `{"name": "clutch", "amount": 861.25, "paid_by": "Cleo", "split": "miles"}`,
+        `{"name": "permit", "amount": 90.01, "paid_by": "Dev", "split": "equal"}`,
+        `{"name": "ferry", "amount": 100, "paid_by": "Ben", "split": "equal", "among": ["Dev", "Ann", "Ben"]}`,
+      ],
+    ),
+    (
+      "transfers",
+      [
+        `{"from": "Dev", "to": "Ann", "amount": 600}`,
+        `{"from": "Dev", "to": "Ann", "amount": 600}`,
+        `{"from": "Ann", "to": "Cleo", "amount": 50}`,
+      ],
+    ),
+  ])
+
+  expect_settled(input, """
+    SETTLING UP
+      Receipts come to 12,777.32, of which 11,726.06 is for the package.
+      At the miles driven, the cheapest package costs 11,372.58.
+
+      Neighbor   Package  By miles  Equally  Final bill      Paid       Owes
+      Ann       4,659.48    111.45    55.84    4,826.77  7,550.17  -2,723.40
+      Ben       1,711.23    105.20    55.84    1,872.27  1,413.49     458.78
+      Cleo      1,636.84      0.00    22.50    1,659.34  2,523.65    -864.31
+      Dev       3,718.50    644.60    55.84    4,418.94  1,290.01   3,128.93
+
+    WHO PAYS WHOM
+      Dev pays Ann 2,723.40
+      Ben pays Cleo 458.78
+      Dev pays Cleo 405.53
+    """)
+}
+
+test "a free car that nobody drove is settled equally" with scenarios {
+  input = file_of([
+    (
+      "neighbors",
+      [
+        `{"name": "Ann", "miles": 0}`,
+        `{"name": "Ben", "miles": 0}`,
+        `{"name": "Cleo", "miles": 0}`,
+      ],
+    ),
+    ("cars", [`{"name": "gift", "seats": 5, "price": 0, "features": ["sunroof"]}`]),
+    ("insurance", [`{"name": "included", "price": 0}`]),
+    (
+      "receipts",
+      [
+        `{"name": "registration", "amount": 10, "paid_by": "Cleo", "split": "package"}`,
+        `{"name": "oil", "amount": 10, "paid_by": "Cleo", "split": "miles"}`,
+        `{"name": "wash", "amount": 10, "paid_by": "Cleo", "split": "equal"}`,
+      ],
+    ),
+  ])
+
+  expect_settled(input, """
+    SETTLING UP
+      Receipts come to 30.00, of which 10.00 is for the package.
+      At the miles driven, the cheapest package costs 0.00.
+
+      Neighbor  Package  By miles  Equally  Final bill   Paid    Owes
+      Ann          3.34      3.33     3.33       10.00   0.00   10.00
+      Ben          3.34      3.33     3.33       10.00   0.00   10.00
+      Cleo         3.34      3.33     3.33       10.00  30.00  -20.00
+
+    WHO PAYS WHOM
+      Ann pays Cleo 10.00
+      Ben pays Cleo 10.00
+    """)
+}
+
+test "transfers with no receipts are paid back" with scenarios {
+  input = file_of([
+    (
+      "neighbors",
+      [
+        `{"name": "Ann", "miles": 1000}`,
+        `{"name": "Ben", "miles": 1000}`,
+        `{"name": "Cleo", "miles": 1000}`,
+        `{"name": "Dev", "miles": 1000}`,
+        `{"name": "Eve", "miles": 1000}`,
+      ],
+    ),
+    ("cars", [`{"name": "hatchback", "seats": 5, "price": 1800}`]),
+    ("insurance", [`{"name": "standard", "price": 400}`]),
+    (
+      "transfers",
+      [
+        `{"from": "Ann", "to": "Cleo", "amount": 60}`,
+        `{"from": "Ben", "to": "Cleo", "amount": 10}`,
+        `{"from": "Ben", "to": "Dev", "amount": 50}`,
+      ],
+    ),
+  ])
+
+  expect_settled(input, """
+    SETTLING UP
+      Receipts come to 0.00, of which 0.00 is for the package.
+      At the miles driven, the cheapest package costs 2,200.00.
+
+      Neighbor  Package  By miles  Equally  Final bill    Paid    Owes
+      Ann          0.00      0.00     0.00        0.00   60.00  -60.00
+      Ben          0.00      0.00     0.00        0.00   60.00  -60.00
+      Cleo         0.00      0.00     0.00        0.00  -70.00   70.00
+      Dev          0.00      0.00     0.00        0.00  -50.00   50.00
+      Eve          0.00      0.00     0.00        0.00    0.00    0.00
+
+    WHO PAYS WHOM
+      Cleo pays Ann 60.00
+      Dev pays Ben 50.00
+      Cleo pays Ben 10.00
+    """)
+}
+
+test "the package goes by exact shares, and not by rounded bills" with scenarios {
+  input = file_of([
+    ("neighbors", [`{"name": "Ann", "miles": 100}`, `{"name": "Ben", "miles": 100}`]),
+    ("cars", [`{"name": "gift", "seats": 5, "price": 1}`]),
+    ("insurance", [`{"name": "token", "price": 0.01}`]),
+    ("receipts", [`{"name": "insurance", "amount": 1010, "paid_by": "Ann", "split": "package"}`]),
+    ("transfers", [`{"from": "Ben", "to": "Ann", "amount": 505}`]),
+  ])
+
+  expect_settled(input, """
+    SETTLING UP
+      Receipts come to 1,010.00, of which 1,010.00 is for the package.
+      At the miles driven, the cheapest package costs 1.01.
+
+      Neighbor  Package  By miles  Equally  Final bill    Paid  Owes
+      Ann        505.00      0.00     0.00      505.00  505.00  0.00
+      Ben        505.00      0.00     0.00      505.00  505.00  0.00
+
+    WHO PAYS WHOM
+      Nobody owes anything.
+    """)
+}
+
+test "miles driven that no package suits only matter to --settle" with scenarios {
+  with_tool(() => {
+    input = year_with("6000", "6001")
+    message = "at the miles driven, no package meets the needs of Ann and Ben: 8,001 miles, 7 seats"
+    expect run_command("--settle", input: input) == refusal(1, message)
+
+    (planned, _) = year_report.cut_bytes("\nSETTLING UP")
+    expect run_command("", input: input) == CommandResult { stdout: planned.utf8_lossy() }
+
+    stderr = "fair-shares: {message}\n" + nobody_needs([`"sunroof": built into minivan`])
+    expect run_command("--settle", input: input.replace("0.2", `0.2, "features": ["sunroof"]`))
+      == CommandResult { exit_code: 1, stderr }
+  })
+}
+
+test "planned miles that no package suits get the usual answer from --settle" with scenarios {
+  with_tool(() => {
+    for driven in ["6000", "6001"] {
+      expect run_command("--settle", input: year_with("4000", "5500").replace("6000", driven))
+        == refusal(1, "no package meets the needs of Ann and Ben: 8,500 miles, 7 seats")
+    }
+  })
+}
+
+test "a wrong receipt is refused with or without --settle" with scenarios {
+  with_tool(() => {
+    for command in ["", "--settle"] {
+      expect run_command(command, input: year_with(`["Ben"]`, `["Benn"]`))
+        == refusal(2, `"receipts[3].among" ("parking fine"): "Benn" isn't a neighbor's name`)
+    }
+  })
+}
+
 test "input that's missing or wrong exits with 2" with scenarios {
   with_tool(() => {
     expect run_command("x") == refusal(2, `"x": no such file or folder`)

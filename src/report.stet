@@ -5,7 +5,10 @@ import ./breakdown { Breakdown, Part }
 import ./catalog { Name }
 import ./explanation
 import ./groups
+import ./ledger { Sharing }
 import ./packages { Package, price }
+import ./payments { Payment }
+import ./settlement { Settlement }
 import ./shapley
 import ./spelling
 import ./split { Split, is_split_of, serves }
@@ -236,6 +239,39 @@ fn unneeded_line(feature: Name, sources: Sources) -> Text {
   if not cars.is_empty() { ways.push("built into {wording.listed(cars)}") }
   if sources.is_add_on { ways.push("sold as an add-on") }
   "  {spelling.quoted(feature)}: {ways.join("; ")}"
+}
+
+pub fn write_settlement<E>(street: Street, settled: Settlement, print: fn(Str) fails E) {
+  total = street.receipts.sum(receipt => receipt.amount)
+  for_package =
+    street.receipts.filter(receipt => receipt.split is :package).sum(receipt => receipt.amount)
+  print("")
+  print("SETTLING UP")
+  print("  Receipts come to {money(total)}, of which {money(for_package)} is for the package.")
+  print("  At the miles driven, the cheapest package costs {cents(settled.package_cost)}.")
+  print("")
+  write_table(settlement_rows(street, settled), [Align.left] + List.filled(6, Align.right), print)
+  print("")
+  print("WHO PAYS WHOM")
+  if settled.payments.is_empty() { print("  Nobody owes anything.") }
+  for payment in settled.payments { print(payment_line(street, payment)) }
+}
+
+fn settlement_rows(street: Street, settled: Settlement) -> List<List<Text>> {
+  headings = Sharing.all.map(sharing => "{sharing.heading}")
+  var rows: List<List<Text>> = [["Neighbor"] + headings + ["Final bill", "Paid", "Owes"]]
+  for person, neighbor in street.neighbors {
+    (bill, paid) = (settled.bills[person], settled.paid[person])
+    amounts = settled.parts[person] + [bill, paid, bill - paid]
+    rows.push([Text(neighbor.name)] + amounts.map(amount => cents(amount)))
+  }
+
+  rows
+}
+
+fn payment_line(street: Street, payment: Payment) -> Text {
+  (from, to) = (street.neighbors[payment.from], street.neighbors[payment.to])
+  "  {from.name} pays {to.name} {cents(payment.cents)}"
 }
 
 // A section with no lines is left out, along with the blank line above it.

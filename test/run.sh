@@ -27,6 +27,7 @@ expect_text err 'no such file or folder'
 
 expect_exit 0 "$PROGRAM" --help
 expect_text out usage
+expect_text out --settle
 
 # Standard output is open only for reading, so every write to it fails.
 with_unwritable_output() {
