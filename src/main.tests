@@ -412,6 +412,44 @@ test "planned miles that no package suits get the usual answer from --settle" wi
   })
 }
 
+// Returns what's printed on standard error.
+fn expect_the_models_settlement(input: Street) -> Text {
+  planned = Model(input)
+  driven = planned.at_miles_driven()
+  answer = run_command("--settle --subgroups", input: samples.file_for(input))
+  why_not = planned.refusal() else driven.refusal().map(why => "at the miles driven, {why}")
+  if why_not is some(message) {
+    expect answer == refusal(1, ([message] + planned.unneeded_section()).join("\n"))
+  } else {
+    lines = planned.report() + driven.settling_sections() + planned.subgroups_section()
+    expect answer == CommandResult { stdout: lines.join("\n") + "\n" }
+  }
+
+  answer.stderr
+}
+
+test "a drawn year's file gets the model's settlement, or its refusal" with scenarios {
+  with_tool(() => {
+    errors = List.filled_by(100, seed => {
+      expect_the_models_settlement(samples.with_a_year(samples.busy_street(seed), seed))
+    })
+
+    expect errors.has("")
+    expect errors.any(error => error.starts_with("fair-shares: no package"))
+    expect errors.any(error => error.starts_with("fair-shares: at the miles driven, no package"))
+  })
+}
+
+test "without --settle, a year's miles, receipts and transfers change nothing" with scenarios {
+  with_tool(() => {
+    for seed in 0..60 {
+      input = samples.busy_street(seed)
+      expect run_command("--subgroups", input: samples.file_for(samples.with_a_year(input, seed)))
+        == run_command("--subgroups", input: samples.file_for(input))
+    }
+  })
+}
+
 test "a wrong receipt is refused with or without --settle" with scenarios {
   with_tool(() => {
     for command in ["", "--settle"] {

@@ -1,7 +1,9 @@
 // A slow, plain version of the report, written from README.md and NOTES.md. It tries every package
 // and walks through every order of joining. It uses the program's input types but none of its
 // functions, not even to write an amount, so that one slip can't change both.
+import big { Integer }
 import ./catalog { AddOn, Band, Car, Name }
+import ./ledger { Receipt }
 import ./street { Neighbor, Street }
 
 // `parts` has what the car, the add-ons, the insurance and the mileage cost, in cents.
@@ -359,4 +361,122 @@ pub fn Model.subgroups_section(self) -> List<Text> {
   }
 
   lines
+}
+
+// A number of cents. It's never reduced, so its terms grow with each sum.
+data Fraction { top: Integer, bottom: Integer }
+
+fn part_of(cents: Int, part: Int, whole: Int) -> Fraction {
+  Fraction { top: Integer.from_int(cents).mul_int(part), bottom: Integer.from_int(whole) }
+}
+
+fn sum_of(fractions: [Fraction]) -> Fraction {
+  var sum = part_of(0, 0, 1)
+  for next in fractions {
+    top = sum.top.mul(next.bottom).add(next.top.mul(sum.bottom))
+    sum = Fraction { top, bottom: sum.bottom.mul(next.bottom) }
+  }
+
+  sum
+}
+
+fn Fraction.floor(self) -> Int {
+  @top.div_rem_floor(@bottom)?.quotient.to_int() else panic("it's an amount of money")
+}
+
+fn in_cents(exact: [Fraction], total: Int) -> List<Int> {
+  rests = exact.map(own => sum_of([own, part_of(-own.floor(), 1, 1)]))
+  leftover = total - exact.sum(own => own.floor())
+  List.filled_by(exact.size, at => {
+    var ahead = 0
+    for other_at, other in rests {
+      order = other.top.mul(rests[at].bottom).compare(rests[at].top.mul(other.bottom))
+      if order > 0 or (order == 0 and other_at < at) { ahead += 1 }
+    }
+
+    exact[at].floor() + Int(ahead < leftover)
+  })
+}
+
+pub fn Model.at_miles_driven(self) -> Model {
+  var street = @street
+  for edit neighbor in street.neighbors {
+    if neighbor.driven is some(miles) { neighbor.miles = miles }
+  }
+
+  Model(street)
+}
+
+fn Model.portion(self, receipt: Receipt, person: Int) -> Fraction {
+  cents = receipt.amount.units
+  miles = @street.neighbors.map(neighbor => Int(neighbor.miles))
+  among = picked(List.filled_by(miles.size, at => at), receipt.among)
+  match receipt.split {
+    :package if @shares().any(share => share != 0) =>
+      part_of(cents, @shares()[person], @shares().sum())
+    :miles if miles.any(own => own != 0) => part_of(cents, miles[person], miles.sum())
+    :package | :miles => part_of(cents, 1, miles.size)
+    :equal => part_of(cents, Int(among.has(person)), among.size)
+  }
+}
+
+fn Model.paid(self, person: Int) -> Int {
+  Street { receipts, transfers, .. } = @street
+  receipts.filter(receipt => receipt.paid_by == person).sum(receipt => receipt.amount.units)
+    + transfers.filter(given => given.from == person).sum(given => given.amount.units)
+    - transfers.filter(taken => taken.to == person).sum(taken => taken.amount.units)
+}
+
+fn Model.payments_section(self, take owes: List<Int>) -> List<Text> {
+  var lines: List<Text> = ["WHO PAYS WHOM"]
+  while owes.any(cents => cents != 0) {
+    (_, from) = List.filled_by(owes.size, at => (-owes[at], at)).sorted()[0]
+    (_, to) = List.filled_by(owes.size, at => (owes[at], at)).sorted()[0]
+    cents = min(owes[from].abs(), owes[to].abs())
+    lines.push("  {@names(2.pow(from))} pays {@names(2.pow(to))} {amount(cents)}")
+    owes[from] -= cents
+    owes[to] += cents
+  }
+
+  if lines.size == 1 { lines.push("  Nobody owes anything.") }
+  lines
+}
+
+// What --settle adds to the report, from the model at the miles driven.
+pub fn Model.settling_sections(self) -> List<Text> {
+  receipts = @street.receipts
+  kinds = [
+    receipts.filter(receipt => receipt.split is :package),
+    receipts.filter(receipt => receipt.split is :miles),
+    receipts.filter(receipt => receipt.split is :equal),
+  ]
+
+  total = receipts.sum(receipt => receipt.amount.units)
+  exact = List.filled_by(@street.neighbors.size, person => {
+    sum_of(receipts.map(receipt => @portion(receipt, person)))
+  })
+
+  var owes = List<Int>()
+  var rows: List<List<Text>> = [
+    ["Neighbor", "Package", "By miles", "Equally", "Final bill", "Paid", "Owes"],
+  ]
+
+  for person, bill in in_cents(exact, total) {
+    parts = kinds.map(kind => sum_of(kind.map(receipt => @portion(receipt, person))))
+    owes.push(bill - @paid(person))
+    amounts = in_cents(parts, bill) + [bill, @paid(person), owes[person]]
+    rows.push([@names(2.pow(person))] + amounts.map(amount))
+  }
+
+  for_package = amount(kinds[0].sum(receipt => receipt.amount.units))
+  [
+    "",
+    "SETTLING UP",
+    "  Receipts come to {amount(total)}, of which {for_package} is for the package.",
+    "  At the miles driven, the cheapest package costs {amount(@cost(@everyone()))}.",
+    "",
+  ]
+    + aligned(rows, "lrrrrrr")
+    + [""]
+    + @payments_section(owes)
 }

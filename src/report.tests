@@ -54,3 +54,24 @@ test "the report is the model's on streets that reach each of its rare cases" {
     lines[at - 1].contains("and save") and lines[at].count("+") == 5
   }
 }
+
+fn expect_the_models_settlement(seed: Int) -> List<Text> {
+  street = samples.with_a_year(samples.served_busy_street(seed), seed)
+  var lines = List<Text>()
+  write_settlement(street, settlement.settle(street), line => lines.push(line))
+  expect lines == Model(street).at_miles_driven().settling_sections()
+  lines
+}
+
+test "a drawn year is settled as the model settles it" (seed: u32) {
+  _ = expect_the_models_settlement(seed)
+}
+
+test "years are settled as the model settles them, with every number of payments" {
+  years = List.filled_by(300, seed => expect_the_models_settlement(seed))
+  counts = years.map(lines => lines.count(line => line.contains(" pays ")))
+  expect Set.of(counts) == Set.of([0, 1, 2, 3, 4, 5])
+  expect years.any(
+    lines => lines[3].ends_with("costs 0.00.") and not lines[2].contains("which 0.00")
+  )
+}

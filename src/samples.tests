@@ -2,6 +2,7 @@
 import json
 import random { Rng }
 import ./catalog { AddOn, Band, Car, Catalog, Money, Name, Rate }
+import ./ledger { Receipt, Sharing, Transfer }
 import ./street { Neighbor, Street }
 
 pub type Level = Int where 0 <= it <= 2
@@ -143,6 +144,33 @@ pub fn served_busy_street(seed: Int) -> Street {
   Street { neighbors, catalog: Catalog(cars, add_ons, bands) }
 }
 
+// Adds miles driven, receipts and transfers. Their steps are drawn as a busy street's are.
+pub fn with_a_year(take street: Street, seed: Int) -> Street {
+  var rng = random.new(-seed - 1)
+  people = street.neighbors.size
+  miles = [0, 1, 1_501, 3_333_333][rng.below(4)]
+  cents = [1, 25_001, 33_333_333_333][rng.below(3)]
+  for edit neighbor in street.neighbors {
+    if rng.chance(0.7) { neighbor.driven = miles * rng.below(4) }
+  }
+
+  for _ in 0..rng.below(9) {
+    split = Sharing.all[rng.below(3)]
+    everyone = 2.pow(people) - 1
+    among = if split is :equal and rng.chance(0.7) { 1 + rng.below(everyone) } else { everyone }
+    amount = Money.units(cents * rng.below(4))
+    street.receipts.push(Receipt { amount, paid_by: rng.below(people), split, among })
+  }
+
+  for _ in 0..rng.below(5) {
+    (from, to) = (rng.below(people), rng.below(people))
+    amount = Money.units(cents * rng.below(4))
+    if from != to { street.transfers.push(Transfer { from, to, amount }) }
+  }
+
+  street
+}
+
 fn field(name: Str, value: Str) -> Text { "\"{name}\": {value}" }
 
 // Each field is its name, its value and the default that README.md gives, if it has one.
@@ -155,6 +183,30 @@ fn entry(name: Str, fields: [(Str, Text, Str)]) -> Text {
   `{` + written.join(", ") + `}`
 }
 
+fn year_lists(street: Street) -> List<(Text, List<Text>)> {
+  people = street.neighbors.map(neighbor => json.quote(neighbor.name))
+  receipts = street.receipts.map(receipt => {
+    var among = List<Text>()  // These go backward, since their order shouldn't matter.
+    for at, name in reverse people {
+      if (receipt.among / 2.pow(at)) % 2 == 1 { among.push(name) }
+    }
+
+    entry("receipt", [
+      ("amount", "{receipt.amount}", ""),
+      ("paid_by", people[receipt.paid_by], ""),
+      ("split", json.quote(receipt.split.name), ""),
+      ("among", if among.size == people.size { "" } else { "[{among.join(", ")}]" }, ""),
+    ])
+  })
+
+  transfers = street.transfers.map(transfer => {
+    (from, to) = (field("from", people[transfer.from]), field("to", people[transfer.to]))
+    `{` + "{from}, {to}, " + field("amount", "{transfer.amount}") + `}`
+  })
+
+  [("receipts", receipts), ("transfers", transfers)]
+}
+
 // Writes a street as README.md says to, leaving out each default. The fields are spelled out here,
 // because json.encode would follow a change to their names or defaults.
 pub fn file_for(street: Street) -> Text {
@@ -163,6 +215,7 @@ pub fn file_for(street: Street) -> Text {
     ("seats", "{neighbor.seats}", "1"),
     ("risk", "{neighbor.risk}", "0"),
     ("features", json.encode(neighbor.features), "[]"),
+    ("driven", json.encode(neighbor.driven), "null"),
   ]))
 
   cars = street.catalog.cars.map(car => entry(car.name, [
@@ -184,6 +237,12 @@ pub fn file_for(street: Street) -> Text {
     ("cars", json.encode(band.cars), "null"),
   ]))
 
-  lists = [("neighbors", neighbors), ("cars", cars), ("add_ons", add_ons), ("insurance", bands)]
+  var lists: List<(Text, List<Text>)> = [
+    ("neighbors", neighbors),
+    ("cars", cars),
+    ("add_ons", add_ons),
+    ("insurance", bands),
+  ]
+  lists += year_lists(street).filter(((_, entries)) => not entries.is_empty())
   `{` + lists.map(((name, entries)) => field(name, "[{entries.join(", ")}]")).join(",\n") + `}`
 }
