@@ -2,8 +2,10 @@
 //
 // Every `street` here is at the miles driven, and `shares` are its exact shares. One of those can
 // nearly fill an i128 by itself, so portions are big integers, over one common denominator.
+part proofs/portions
+
 import big { Integer }
-import ./groups { Group }
+import ./groups { Group, is_member }
 import ./ledger { Receipt, Sharing }
 import ./rounding { values }
 import ./street { Street }
@@ -16,37 +18,158 @@ pub data FinalBills {
   parts: List<List<Int>>,  // Each neighbor's, in the order of `Sharing.all`.
 }
 
-// A receipt is shared in proportion to these.
+pub spec fn are_shares_for(shares: [Int], street: Street) -> Bool {
+  shares.size == street.neighbors.size and every share in shares { share >= 0 }
+}
+
+// The rule for sharing: a receipt is shared in proportion to these.
+spec fn stakes(split: Sharing, among: Group, street: Street, shares: [Int]) -> [Int] {
+  people = range_list(0, street.neighbors.size)
+  wanted = match split {
+    :package => shares
+    :miles => street.neighbors.map(neighbor => Int(neighbor.miles))
+    :equal => people.map(person => Int(is_member(among, person)))
+  }
+
+  if wanted.sum() == 0 { people.map(_ => 1) } else { wanted }
+}
+
+// A neighbor's portion of a receipt, in units of which a cent has `cent`.
+spec fn portion(receipt: Receipt, person: Int, street: Street, shares: [Int], cent: Int) -> Int {
+  opaque
+
+  all = stakes(receipt.split, receipt.among, street, shares)
+  if all.sum() <= 0 { return 0 }
+  receipt.amount.units * (cent / all.sum()) * (all.get(person) else 0)
+}
+
+// These units are so small that `portion` divides with nothing left over.
+spec fn is_fine_enough(cent: Int, street: Street, shares: [Int]) -> Bool {
+  cent > 0 and every receipt in street.receipts {
+    divides(stakes(receipt.split, receipt.among, street, shares).sum(), cent)
+  }
+}
+
+spec fn divides(divisor: Int, number: Int) -> Bool { divisor > 0 and number % divisor == 0 }
+
+// A neighbor's portions of all the receipts that are shared in one way.
+spec fn exact_part(split: Sharing, person: Int, street: Street, shares: [Int], cent: Int) -> Int {
+  street.receipts.sum(receipt => {
+    if receipt.split == split { portion(receipt, person, street, shares, cent) } else { 0 }
+  })
+}
+
+spec fn exact_parts(person: Int, street: Street, shares: [Int], cent: Int) -> [Int] {
+  [
+    exact_part(:package, person, street, shares, cent),
+    exact_part(:miles, person, street, shares, cent),
+    exact_part(:equal, person, street, shares, cent),
+  ]
+}
+
+spec fn exact_bill(person: Int, street: Street, shares: [Int], cent: Int) -> Int {
+  street.receipts.sum(receipt => portion(receipt, person, street, shares, cent))
+}
+
+spec fn exact_bills(street: Street, shares: [Int], cent: Int) -> [Int] {
+  range_list(0, street.neighbors.size).map(person => exact_bill(person, street, shares, cent))
+}
+
+// The bills, and each one's parts, are exact sums that are rounded by the rule for leftover cents.
+pub spec fn are_rounded_once(
+  bills: [Int],
+  parts: [List<Int>],
+  street: Street,
+  shares: [Int],
+  cent: Int,
+) -> Bool {
+  is_fine_enough(cent, street, shares)
+    and rounding.follows_rule(exact_bills(street, shares, cent), cent, bills)
+    and parts.size == bills.size
+    and every person, own in parts {
+      own.sum() == bills[person]
+        and rounding.follows_rule(exact_parts(person, street, shares, cent), cent, own)
+    }
+}
+
 fn weights(split: Sharing, among: Group, street: Street, shares: [i128]) -> List<i128> {
+  claim result == stakes(split, among, street, shares)
+
   people = street.neighbors.size
-  stakes: List<i128> = match split {
+  wanted: List<i128> = match split {
     :package => shares
     :miles => street.neighbors.map(neighbor => i128(neighbor.miles))
     :equal => List.filled_by(people, person => i128(Int(groups.has(among, person))))
   }
 
-  if stakes.sum() == 0 { List.filled(people, i128(1)) } else { stakes }
+  if wanted.sum() == 0 { List.filled(people, i128(1)) } else { wanted }
 }
 
 // A multiple of the total of any receipt's weights, so that no portion has to be rounded.
 fn common_denominator(street: Street, shares: [i128]) -> Integer {
+  proved require are_shares_for(shares, street)
+  claim is_fine_enough(result.value(), street, shares)
+
   everyone = groups.everyone(street.neighbors.size)
   for_package = Integer.from_i128(weights(:package, everyone, street, shares).sum())
   for_miles = Integer.from_i128(weights(:miles, everyone, street, shares).sum())
+  proof product_is_fine_enough(street, shares, everyone, for_package.value(), for_miles.value())
   for_package.mul(for_miles).mul_int(multiple_of_headcounts)
 }
 
 fn portions_of(receipt: Receipt, street: Street, shares: [i128], cent: Integer) -> List<Integer> {
+  proved require are_shares_for(shares, street), cent.value() > 0
+  proved require divides(stakes(receipt.split, receipt.among, street, shares).sum(), cent.value())
+  claim result.size == street.neighbors.size
+  claim every person, own in result {
+    own.value() == portion(receipt, person, street, shares, cent.value()) and own.value() >= 0
+  }
+
+  claim values(result).sum() == receipt.amount.units * cent.value()
+
   by = weights(receipt.split, receipt.among, street, shares)
   division = cent.div_rem_floor(Integer.from_i128(by.sum())) else panic("someone has a weight")
+  proof big.division_is_unique(
+    cent.value(),
+    by.sum(),
+    division.quotient.value(),
+    division.remainder.value(),
+  )
   per_weight = division.quotient.mul_int(receipt.amount.units)
-  by.map(weight => per_weight.mul(Integer.from_i128(weight)))
+  portions = by.map(weight => per_weight.mul(Integer.from_i128(weight)))
+  proof scaling_scales_the_sum(by, per_weight.value(), values(portions))
+  portions
+}
+
+spec fn spent_on(split: Sharing, receipts: [Receipt]) -> Int {
+  receipts.sum(receipt => if receipt.split == split { receipt.amount.units } else { 0 })
 }
 
 // Each neighbor's portions of all the receipts that are shared in one way.
 fn column(split: Sharing, street: Street, shares: [i128], cent: Integer) -> List<Integer> {
+  proved require are_shares_for(shares, street), is_fine_enough(cent.value(), street, shares)
+  claim result.size == street.neighbors.size
+  claim every person, own in result {
+    own.value() == exact_part(split, person, street, shares, cent.value()) and own.value() >= 0
+  }
+
+  claim values(result).sum() == spent_on(split, street.receipts) * cent.value()
+
   var totals = List.filled(street.neighbors.size, Integer.from_int(0))
-  for receipt in street.receipts {
+  for done, receipt in street.receipts {
+    invariant totals.size == street.neighbors.size
+    invariant values(totals).sum() == spent_on(split, street.receipts[..done]) * cent.value()
+    invariant every own in totals { own.value() >= 0 }
+    invariant every person, own in totals {
+      own.value() == street.receipts[..done].sum(earlier => {
+        if earlier.split == split {
+          portion(earlier, person, street, shares, cent.value())
+        } else {
+          0
+        }
+      })
+    }
+
     if receipt.split == split {
       totals = added(totals, portions_of(receipt, street, shares, cent))
     }
@@ -57,23 +180,52 @@ fn column(split: Sharing, street: Street, shares: [i128], cent: Integer) -> List
 
 fn added(left: [Integer], right: [Integer]) -> List<Integer> {
   require left.size == right.size
+  claim result.size == left.size
+  claim every at, sum in result { sum.value() == left[at].value() + right[at].value() }
+  claim values(result).sum() == values(left).sum() + values(right).sum() by {
+    adding_adds_the_sums(values(left), values(right), values(result))
+  }
 
   List.filled_by(left.size, at => left[at].add(right[at]))
 }
 
 pub fn final_bills(street: Street, shares: [i128]) -> FinalBills {
+  proved require are_shares_for(shares, street)
+  claim result.bills.size == street.neighbors.size
+  claim result.bills.sum() == street.receipts.sum(receipt => receipt.amount.units)
+  claim every bill in result.bills { bill >= 0 }
+  claim any cent: Integer {
+    are_rounded_once(result.bills, result.parts, street, shares, cent.value())
+  }
+
   cent = common_denominator(street, shares)
   for_package = column(:package, street, shares, cent)
   by_miles = column(:miles, street, shares, cent)
   equally = column(:equal, street, shares, cent)
   exact = added(added(for_package, by_miles), equally)
+  proof are_the_exact_bills(values(exact), street, shares, cent.value())
   total = street.receipts.sum(receipt => receipt.amount.units)
+  proof three_kinds_add_up(street.receipts, receipt => receipt.amount.units)
   bills = rounding.round_big_to_total(exact, cent, total)
+  proof rounding.keeps_signs(values(exact), cent.value(), bills)
   var parts = List<List<Int>>()
   for person, bill in bills {
+    invariant parts.size == person
+    invariant every earlier, rounded in parts {
+      rounded.sum() == bills[earlier]
+        and rounding.follows_rule(
+          exact_parts(earlier, street, shares, cent.value()),
+          cent.value(),
+          rounded,
+        )
+    }
+
     own = [for_package[person], by_miles[person], equally[person]]
+    prove values(own) == exact_parts(person, street, shares, cent.value())
+    prove values(own).sum() == values(exact)[person]
     parts.push(rounding.round_big_to_total(own, cent, bill))
   }
 
+  prove are_rounded_once(bills, parts, street, shares, cent.value())
   FinalBills { bills, parts }
 }

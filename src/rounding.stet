@@ -116,3 +116,8 @@ proof fn parts_add_up(numerators: [Int], denominator: Int, cents: [Int], lost: [
     parts_add_up(numerators[1..], denominator, cents[1..], lost[1..])
   }
 }
+
+pub proof fn keeps_signs(numerators: [Int], denominator: Int, cents: [Int]) {
+  require follows_rule(numerators, denominator, cents), every share in numerators { share >= 0 }
+  claim every rounded in cents { rounded >= 0 }
+}

@@ -1,7 +1,9 @@
 // Settles the year: final bills from the receipts, against what each neighbor has paid so far.
+import big { Integer }
+import ./packages { Package }
 import ./payments { Payment }
 import ./portions
-import ./split
+import ./split { Split }
 import ./street { Street }
 
 // Amounts are in cents, and each list but the last has an item for each neighbor.
@@ -13,13 +15,57 @@ pub data Settlement {
   payments: List<Payment>,
 }
 
+// Receipts paid, plus transfers given, less transfers received.
+spec fn paid_by(person: Int, street: Street) -> Int {
+  street.receipts.sum(receipt => if receipt.paid_by == person { receipt.amount.units } else { 0 })
+    + street.transfers.sum(given => if given.from == person { given.amount.units } else { 0 })
+    - street.transfers.sum(taken => if taken.to == person { taken.amount.units } else { 0 })
+}
+
+// The receipts are shared by this split of the street at the miles driven.
+spec fn goes_by(settled: Settlement, shared: Split, driven: Street) -> Bool {
+  split.is_split_of(shared, driven)
+    and settled.package_cost == shared.bills.sum()
+    and any cent: Integer {
+      portions.are_rounded_once(settled.bills, settled.parts, driven, shared.shares, cent.value())
+    }
+}
+
 // Fails if no package suits the miles driven.
 pub fn settle(street: Street) -> Settlement {
+  spec people = street.neighbors.size
+  claim every package: Package {
+    if split.serves(package, street.as_driven(), (1 << people) - 1) { succeeds }
+  }
+
+  claim if succeeds {
+    any shared: Split { goes_by(result, shared, street.as_driven()) }
+  }
+
+  claim if succeeds {
+    result.bills.sum() == street.receipts.sum(receipt => receipt.amount.units)
+      and every bill in result.bills { bill >= 0 }
+  }
+
+  // After the payments, each neighbor has paid exactly their final bill.
+  claim if succeeds {
+    result.bills.size == people and result.paid.size == people and every person in 0..people {
+      result.paid[person] == paid_by(person, street)
+        and paid_by(person, street) + payments.handed_over(result.payments, person)
+          == result.bills[person]
+    }
+  }
+
+  claim if succeeds {
+    payments.go_one_way(result.payments, people) and result.payments.size < people
+  }
+
   driven = street.as_driven()
   shared = split.split(driven)
   portions.FinalBills { bills, parts } = portions.final_bills(driven, shared.shares)
   paid = paid_so_far(street)
   owes = List.filled_by(bills.size, person => bills[person] - paid[person])
+  proof portions.adding_adds_the_sums(owes, paid, bills)
   Settlement {
     package_cost: shared.bills.sum(),
     parts,
@@ -30,6 +76,10 @@ pub fn settle(street: Street) -> Settlement {
 }
 
 fn paid_so_far(street: Street) -> List<Int> {
+  claim result.size == street.neighbors.size
+  claim every person, cents in result { cents == paid_by(person, street) }
+  claim result.sum() == street.receipts.sum(receipt => receipt.amount.units)
+
   var paid = List.filled(street.neighbors.size, 0)
   for receipt in street.receipts { paid[receipt.paid_by] += receipt.amount.units }
   for transfer in street.transfers {

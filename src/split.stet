@@ -235,6 +235,10 @@ pub fn split(street: Street) -> Split {
   }
 
   claim if succeeds {
+    every share in result.shares { share >= 0 }
+  }
+
+  claim if succeeds {
     every a, first in street.neighbors {
       every b, second in street.neighbors {
         if have_identical_needs(first, second) { result.shares[a] == result.shares[b] }

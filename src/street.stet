@@ -29,6 +29,12 @@ pub data Street {
 
 // The same street, with everyone's `driven` in place of `miles`.
 pub fn Street.as_driven(self) -> Street {
+  claim identical(result, Street { ..self, neighbors: result.neighbors })
+  claim result.neighbors.size == @neighbors.size and every person, planned in @neighbors {
+    result.neighbors[person]
+      == if planned.driven is some(miles) { Neighbor { ..planned, miles } } else { planned }
+  }
+
   neighbors = @neighbors.map(planned => {
     Neighbor { ..planned, miles: planned.driven else planned.miles }
   })
