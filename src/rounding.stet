@@ -1,4 +1,6 @@
 // Turns exact shares into whole cents that add up.
+part proofs/rounding
+
 import big { Integer }
 
 // No share moves by as much as a cent, and one is only rounded up ahead of another by the rule.
@@ -115,9 +117,4 @@ proof fn parts_add_up(numerators: [Int], denominator: Int, cents: [Int], lost: [
   if numerators.size > 0 {
     parts_add_up(numerators[1..], denominator, cents[1..], lost[1..])
   }
-}
-
-pub proof fn keeps_signs(numerators: [Int], denominator: Int, cents: [Int]) {
-  require follows_rule(numerators, denominator, cents), every share in numerators { share >= 0 }
-  claim every rounded in cents { rounded >= 0 }
 }

@@ -1,8 +1,11 @@
 // Settles the year: final bills from the receipts, against what each neighbor has paid so far.
+part proofs/settlement
+
 import big { Integer }
 import ./packages { Package }
 import ./payments { Payment }
 import ./portions
+import ./shapley
 import ./split { Split }
 import ./street { Street }
 
@@ -31,6 +34,16 @@ spec fn goes_by(settled: Settlement, shared: Split, driven: Street) -> Bool {
     }
 }
 
+// Everyone drove as planned, and the receipts are all for the package and add up to its cost.
+spec fn went_as_planned(street: Street, planned: Split) -> Bool {
+  split.is_split_of(planned, street)
+    and (every neighbor in street.neighbors {
+      neighbor.driven is none or neighbor.driven == neighbor.miles
+    })
+    and (every receipt in street.receipts { receipt.split is :package })
+    and street.receipts.sum(receipt => receipt.amount.units) == planned.bills.sum()
+}
+
 // Fails if no package suits the miles driven.
 pub fn settle(street: Street) -> Settlement {
   spec people = street.neighbors.size
@@ -45,6 +58,10 @@ pub fn settle(street: Street) -> Settlement {
   claim if succeeds {
     result.bills.sum() == street.receipts.sum(receipt => receipt.amount.units)
       and every bill in result.bills { bill >= 0 }
+  }
+
+  claim every planned: Split {
+    if succeeds and went_as_planned(street, planned) { result.bills == planned.bills }
   }
 
   // After the payments, each neighbor has paid exactly their final bill.
@@ -63,6 +80,16 @@ pub fn settle(street: Street) -> Settlement {
   driven = street.as_driven()
   shared = split.split(driven)
   portions.FinalBills { bills, parts } = portions.final_bills(driven, shared.shares)
+  prove every planned: Split {
+    if went_as_planned(street, planned) { bills == planned.bills }
+  } by {
+    if went_as_planned(street, planned) {
+      prove driven.neighbors == street.neighbors
+      prove identical(driven, street)
+      the_plan_stands(street, planned, shared, bills, parts)
+    }
+  }
+
   paid = paid_so_far(street)
   owes = List.filled_by(bills.size, person => bills[person] - paid[person])
   proof portions.adding_adds_the_sums(owes, paid, bills)

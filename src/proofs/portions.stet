@@ -79,3 +79,59 @@ proof fn are_the_exact_bills(sums: [Int], street: Street, shares: [Int], cent: I
     three_kinds_add_up(street.receipts, receipt => portion(receipt, person, street, shares, cent))
   }
 }
+
+// Receipts that are all for the package, and come to its cost, are shared as that cost is.
+pub proof fn share_as_billed(
+  bills: [Int],
+  parts: [List<Int>],
+  street: Street,
+  shares: [Int],
+  cent: Int,
+  planned: [Int],
+  orders: Int,
+) {
+  spec cost = planned.sum()
+
+  require are_shares_for(shares, street), are_rounded_once(bills, parts, street, shares, cent)
+  require rounding.follows_rule(shares, orders, planned), shares.sum() == cost * orders
+  require every receipt in street.receipts { receipt.split is :package }
+  require street.receipts.sum(receipt => receipt.amount.units) == cost, bills.sum() == cost
+  require every bill in bills { bill >= 0 }
+
+  claim bills == planned
+
+  rounding.keeps_signs(shares, orders, planned)
+  if cost == 0 {
+    prove every person, bill in bills { bill == 0 and planned[person] == 0 }
+  } else {
+    prove shares.sum() > 0
+    prove every receipt in street.receipts {
+      stakes(receipt.split, receipt.among, street, shares) == shares
+    }
+
+    prove street.receipts.size > 0
+    spec first = street.receipts[0]
+    prove divides(stakes(first.split, first.among, street, shares).sum(), cent)
+    spec per_share = cent / shares.sum()
+    prove cent == (cost * per_share) * orders
+    prove every person, share in shares {
+      exact_bill(person, street, shares, cent) == (cost * per_share) * share
+    } by {
+      sum_scaled(
+        street.receipts,
+        per_share * share,
+        receipt => receipt.amount.units,
+        receipt => portion(receipt, person, street, shares, cent),
+      )
+    }
+
+    rounding.has_one_answer(
+      shares,
+      orders,
+      planned,
+      cost * per_share,
+      exact_bills(street, shares, cent),
+      bills,
+    )
+  }
+}

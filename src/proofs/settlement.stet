@@ -1,0 +1,45 @@
+part of settlement
+
+proof fn the_plan_stands(
+  street: Street,
+  planned: Split,
+  shared: Split,
+  bills: [Int],
+  parts: [List<Int>],
+) {
+  require went_as_planned(street, planned), split.is_split_of(shared, street)
+  require portions.are_shares_for(shared.shares, street)
+  require any cent: Integer {
+    portions.are_rounded_once(bills, parts, street, shared.shares, cent.value())
+  }
+
+  require bills.sum() == planned.bills.sum(), every bill in bills { bill >= 0 }
+  claim bills == planned.bills
+
+  spec people = street.neighbors.size
+  spec costs = split.totals(planned.costs)
+
+  // A street has just one split.
+  prove every group, cost in costs { split.totals(shared.costs)[group] == cost }
+  prove split.totals(shared.costs) == costs
+  prove shared.shares == planned.shares
+
+  shapley.shares_add_up(costs, people, planned.shares)
+  prove every cent: Integer {
+    if portions.are_rounded_once(bills, parts, street, shared.shares, cent.value()) {
+      bills == planned.bills
+    }
+  } by {
+    if portions.are_rounded_once(bills, parts, street, shared.shares, cent.value()) {
+      portions.share_as_billed(
+        bills,
+        parts,
+        street,
+        shared.shares,
+        cent.value(),
+        planned.bills,
+        shapley.factorial(people),
+      )
+    }
+  }
+}
