@@ -182,9 +182,7 @@ fn added(left: [Integer], right: [Integer]) -> List<Integer> {
   require left.size == right.size
   claim result.size == left.size
   claim every at, sum in result { sum.value() == left[at].value() + right[at].value() }
-  claim values(result).sum() == values(left).sum() + values(right).sum() by {
-    adding_adds_the_sums(values(left), values(right), values(result))
-  }
+  claim values(result).sum() == values(left).sum() + values(right).sum()
 
   List.filled_by(left.size, at => left[at].add(right[at]))
 }

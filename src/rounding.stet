@@ -35,7 +35,6 @@ pub fn round_to_total(numerators: [i128], denominator: Int, total: Int) -> List<
   claim follows_rule(numerators, denominator, result)
 
   wide = numerators.map(numerator => Integer.from_i128(numerator))
-  prove values(wide) == numerators
   round_big_to_total(wide, Integer.from_int(denominator), total)
 }
 

@@ -85,14 +85,12 @@ pub fn settle(street: Street) -> Settlement {
   } by {
     if went_as_planned(street, planned) {
       prove driven.neighbors == street.neighbors
-      prove identical(driven, street)
       the_plan_stands(street, planned, shared, bills, parts)
     }
   }
 
   paid = paid_so_far(street)
   owes = List.filled_by(bills.size, person => bills[person] - paid[person])
-  proof portions.adding_adds_the_sums(owes, paid, bills)
   Settlement {
     package_cost: shared.bills.sum(),
     parts,

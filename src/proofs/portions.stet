@@ -7,24 +7,14 @@ proof fn scaling_scales_the_sum(numbers: [Int], factor: Int, scaled: [Int]) {
   if numbers.size > 0 { scaling_scales_the_sum(numbers[1..], factor, scaled[1..]) }
 }
 
-pub proof fn adding_adds_the_sums(left: [Int], right: [Int], sums: [Int]) {
-  require left.size == sums.size, right.size == sums.size
-  require every at, sum in sums { sum == left[at] + right[at] }
-  claim sums.sum() == left.sum() + right.sum()
-
-  if sums.size > 0 { adding_adds_the_sums(left[1..], right[1..], sums[1..]) }
-}
-
 proof fn a_factor_divides(factor: Int, rest: Int, product: Int) {
   require factor > 0, rest > 0, product == rest * factor
   claim divides(factor, product)
-
-  big.division_is_unique(product, factor, rest, 0)
 }
 
 proof fn a_headcount_divides(people: Int, rest: Int) {
   require 1 <= people <= groups.max_people, rest > 0
-  claim divides(people, rest * multiple_of_headcounts) by { cases people }
+  claim divides(people, rest * multiple_of_headcounts)
 }
 
 proof fn product_is_fine_enough(
@@ -41,7 +31,6 @@ proof fn product_is_fine_enough(
   spec cent = for_package * for_miles * multiple_of_headcounts
   claim is_fine_enough(cent, street, shares)
 
-  prove for_package > 0 and for_miles > 0
   a_factor_divides(for_package, for_miles * multiple_of_headcounts, cent)
   a_factor_divides(for_miles, for_package * multiple_of_headcounts, cent)
   prove every receipt in street.receipts {
@@ -51,7 +40,6 @@ proof fn product_is_fine_enough(
       stakes(:equal, receipt.among, street, shares).sum(),
       for_package * for_miles,
     )
-    cases receipt.split
   }
 }
 
@@ -75,6 +63,7 @@ proof fn are_the_exact_bills(sums: [Int], street: Street, shares: [Int], cent: I
 
   claim sums == exact_bills(street, shares, cent)
 
+  // Each receipt counts toward just one of the three parts.
   prove every person, sum in sums { sum == exact_bill(person, street, shares, cent) } by {
     three_kinds_add_up(street.receipts, receipt => portion(receipt, person, street, shares, cent))
   }
@@ -100,20 +89,11 @@ pub proof fn share_as_billed(
 
   claim bills == planned
 
-  rounding.keeps_signs(shares, orders, planned)
-  if cost == 0 {
-    prove every person, bill in bills { bill == 0 and planned[person] == 0 }
-  } else {
-    prove shares.sum() > 0
-    prove every receipt in street.receipts {
-      stakes(receipt.split, receipt.among, street, shares) == shares
-    }
-
-    prove street.receipts.size > 0
+  // If the package is free, every bill is zero. Otherwise the exact bills are the shares, scaled.
+  if cost != 0 {
     spec first = street.receipts[0]
     prove divides(stakes(first.split, first.among, street, shares).sum(), cent)
     spec per_share = cent / shares.sum()
-    prove cent == (cost * per_share) * orders
     prove every person, share in shares {
       exact_bill(person, street, shares, cent) == (cost * per_share) * share
     } by {

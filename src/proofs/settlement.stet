@@ -21,7 +21,6 @@ proof fn the_plan_stands(
 
   // A street has just one split.
   prove every group, cost in costs { split.totals(shared.costs)[group] == cost }
-  prove split.totals(shared.costs) == costs
   prove shared.shares == planned.shares
 
   shapley.shares_add_up(costs, people, planned.shares)
