@@ -1,7 +1,9 @@
 # Notes
 
 ## Open questions
-None.
+- Should refunds be able to take a final bill below zero? The ticket on refunds lets a bill's three parts be
+  negative, but doesn't lift rules 7 and 10, by which the bill itself can't be. So `--settle` refuses such a
+  year, as when a fine that was Ben's alone comes back, and is more than all the rest of his year.
 
 ## Rules that must always hold
 1. The bills add up to the real cost of our package, to the cent.
@@ -13,13 +15,16 @@ None.
 7. Nobody is paid to use the car: no bill is negative.
 8. We're told of every feature on offer that none of us needs, once each, and of no other.
 9. Pointing out such a feature changes no package, bill or exit code.
-10. Our final bills add up to the receipts, to the cent. None is negative, and mine is less than a cent from
-    the exact sum of my portions.
+10. Our final bills add up to the receipts, net of refunds, to the cent. None is negative, and mine is less
+    than a cent from the exact sum of my portions.
 11. After the listed payments, each of us has paid exactly our final bill. Nobody both pays and is paid, and
     there are fewer payments than neighbors.
 12. If we drive as planned, and our receipts are all for the package and add up to its cost, the final bills
     are the planned bills.
 13. Without `--settle`, the miles driven, receipts and transfers change nothing, unless they're refused.
+14. A receipt that's refunded in full, to its payer and with the same `split` and `among`, leaves the final
+    bills and payments as if neither were listed.
+15. The order of the receipts never changes the report, even if a refund comes first.
 
 ## Other rules
 - More than 20 neighbors are refused, rather than given estimated shares.
@@ -58,5 +63,7 @@ None.
   repeat. A receipt's name can't look blank or have control characters, like any other.
 - The order of the names in `among` doesn't matter: a tie for a leftover cent goes by the list of neighbors.
   Among a final bill's three parts, it goes to the one furthest left.
+- If refunds would leave a final bill below zero, `--settle` prints no report and exits with 2. It names the
+  first-listed such neighbor and that bill. It goes by the rounded bill, so one that rounds to 0.00 is allowed.
 - A `driven` or an `among` that's `null` is taken to be left out.
 - Amounts are printed with no currency sign.
