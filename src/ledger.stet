@@ -1,6 +1,6 @@
 // What was really paid during the year: receipts, and money handed from one neighbor to another.
 import json { Json }
-import ./catalog { Name, Price }
+import ./catalog { Money, Name, Price }
 import ./groups { Group, Person }
 import ./spelling { quoted }
 import ./street { Mistake, Neighbors }
@@ -12,9 +12,12 @@ pub table Sharing | heading: Str {
   equal           | "Equally"
 }
 
+// A negative amount is a refund.
+pub type ReceiptAmount = Money where -1_000_000_000 <= it <= 1_000_000_000
+
 pub data Receipt {
-  amount: Price,
-  paid_by: Person,
+  amount: ReceiptAmount,
+  paid_by: Person,  // For a refund, whoever got the money.
   split: Sharing,
   among: Group,  // Everyone, unless an equal receipt lists fewer.
 }
@@ -24,7 +27,7 @@ pub data Transfer { from: Person, to: Person, amount: Price }
 // The same, as the file has them.
 pub data ReceiptEntry {
   name: Name,
-  amount: Price,
+  amount: ReceiptAmount,
   paid_by: Text,
   split: Text,
   among: List<Text>? = none,

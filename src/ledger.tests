@@ -80,8 +80,21 @@ test "every field but among is needed" {
   expect mistake_after(field, "") == "\"{place}\": is needed"
 }
 
-test "amounts have the limits of prices" {
-  (amount, place) = each((`"amount": 1700`, "receipts[1]"), (`"amount": 200`, "transfers[0]"))
+test "a receipt's amount can be as far below zero as above" {
+  (amount, place) = (`"amount": 1700`, "receipts[1]")
+  signed = `"amount": ` + each("", "-")
+  for allowed in ["0", "0.01", "1000000000"] {
+    expect mistake_after(amount, signed + allowed) == "nothing"
+  }
+
+  expect mistake_after(amount, signed + "1000000000.01")
+    == "\"{place}.amount\": must be -1000000000 to 1000000000"
+  expect mistake_after(amount, signed + "0.001")
+    == "\"{place}.amount\": must have at most 2 digits after the point"
+}
+
+test "a transfer's amount has the limits of prices" {
+  (amount, place) = (`"amount": 200`, "transfers[0]")
   for allowed in ["0", "0.01", "1000000000"] {
     expect mistake_after(amount, `"amount": ` + allowed) == "nothing"
   }

@@ -6,7 +6,7 @@ import cli
 import io
 import system
 import ./report
-import ./settlement { Settlement }
+import ./settlement { NegativeBill, Settlement }
 import ./split { NoPackage }
 import ./street { Mistake, Street }
 import ./wording
@@ -30,7 +30,7 @@ fn read_street(file: cli.File?) -> Street {
 data NoPackageAsDriven { cause: NoPackage }
 
 fn settle(street: Street) -> Settlement {
-  settlement.settle(street) catch cause { fail NoPackageAsDriven { cause } }
+  settlement.settle(street) catch NoPackage(cause) { fail NoPackageAsDriven { cause } }
 }
 
 fn print_report(street: Street, options: Options) {
@@ -49,6 +49,11 @@ fn print_report(street: Street, options: Options) {
 fn no_package_message(street: Street, failure: NoPackage) -> Text {
   needs = wording.needs(split.needs_of(street.neighbors, failure.group))
   "no package meets the needs of {wording.names(street.neighbors, failure.group)}: {needs}"
+}
+
+fn negative_bill_message(street: Street, failure: NegativeBill) -> Text {
+  (name, bill) = (street.neighbors[failure.person].name, wording.cents(failure.cents))
+  "refunds would leave {name} with a final bill of {bill}, and no bill can be negative"
 }
 
 // Prints the message on standard error, with any control characters escaped, and returns the code.
@@ -79,6 +84,7 @@ fn main() -> u8 {
       NoPackage(failure) => report_no_package(input, failure)
       NoPackageAsDriven { cause } =>
         report_no_package(input.as_driven(), cause, "at the miles driven, ")
+      NegativeBill(failure) => report_error(2, negative_bill_message(input, failure))
       io.Error(failure) => report_error(3, "the output is incomplete: {failure}")
     }
   }

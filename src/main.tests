@@ -412,6 +412,24 @@ test "planned miles that no package suits get the usual answer from --settle" wi
   })
 }
 
+fn year_starting_with(receipt: Str) -> Text {
+  year_with(`"receipts": [`, `"receipts": [` + receipt + ",")
+}
+
+test "a refund that would make a final bill negative only matters to --settle" with scenarios {
+  with_tool(() => {
+    input = year_starting_with(
+      `{"name": "claim", "amount": -2425, "paid_by": "Ann", "split": "equal", "among": ["Ben"]}`
+    )
+
+    message = "refunds would leave Ben with a final bill of -25.00, and no bill can be negative"
+    expect run_command("--settle", input: input) == refusal(2, message)
+
+    (planned, _) = year_report.cut_bytes("\nSETTLING UP")
+    expect run_command("", input: input) == CommandResult { stdout: planned.utf8_lossy() }
+  })
+}
+
 // Returns what's printed on standard error.
 fn expect_the_models_settlement(input: Street) -> Text {
   planned = Model(input)

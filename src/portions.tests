@@ -1,7 +1,8 @@
-import ./catalog { Catalog, Price }
+import ./catalog { Catalog }
+import ./ledger { ReceiptAmount }
 import ./street { Neighbor }
 
-fn receipt(amount: Price, split: Sharing, among: Group = 0b111) -> Receipt {
+fn receipt(amount: ReceiptAmount, split: Sharing, among: Group = 0b111) -> Receipt {
   Receipt { amount, paid_by: 0, split, among }
 }
 
@@ -25,6 +26,14 @@ test "a receipt is shared equally if the shares or the miles are all zero" {
 test "a final bill is rounded just once" {
   pennies = List.filled(100, receipt(0.01, each(Sharing.all)))
   expect shared_out(pennies, [5, 5, 5], [9, 9, 9]).bills == [34, 33, 33]
+}
+
+test "a refund's portions are rounded toward the lower number, and then get leftover cents" {
+  expect shared_out([receipt(300, :package), receipt(-100, :equal)], [1, 1, 1], [1, 1, 1])
+    == FinalBills {
+      bills: [6667, 6667, 6666],
+      parts: [[10_000, 0, -3333], [10_000, 0, -3333], [10_000, 0, -3334]],
+    }
 }
 
 test "with no receipts, every final bill is zero" {

@@ -2,6 +2,7 @@
 part proofs/settlement
 
 import big { Integer }
+import ./groups { Person }
 import ./packages { Package }
 import ./payments { Payment }
 import ./portions
@@ -17,6 +18,9 @@ pub data Settlement {
   paid: List<Int>,
   payments: List<Payment>,
 }
+
+// Refunds would leave this neighbor with a final bill of `cents`, which is below zero.
+pub data NegativeBill { person: Person, cents: Int }
 
 // Receipts paid, plus transfers given, less transfers received.
 spec fn paid_by(person: Int, street: Street) -> Int {
@@ -44,7 +48,7 @@ spec fn went_as_planned(street: Street, planned: Split) -> Bool {
     and street.receipts.sum(receipt => receipt.amount.units) == planned.bills.sum()
 }
 
-// Fails if no package suits the miles driven.
+// Fails if no package suits the miles driven, or if someone would be paid to use the car.
 pub fn settle(street: Street) -> Settlement {
   spec people = street.neighbors.size
   claim every package: Package {
@@ -87,6 +91,10 @@ pub fn settle(street: Street) -> Settlement {
       prove driven.neighbors == street.neighbors
       the_plan_stands(street, planned, shared, bills, parts)
     }
+  }
+
+  if bills.find_where(bill => bill < 0) is some(person) {
+    fail NegativeBill { person, cents: bills[person] }
   }
 
   paid = paid_so_far(street)

@@ -1,5 +1,4 @@
 import ./catalog { Money }
-import ./groups
 import ./ledger { Receipt }
 import ./samples
 
@@ -17,6 +16,31 @@ test "the example's year is settled by the shares at the miles driven" {
 
 test "a year can't be settled if no package suits the miles driven" {
   expect settle(street.parse(year.replace("6000", "6001"))) fails split.NoPackage { group: 0b11 }
+}
+
+// Without the refund, the final bills are 3,160.00 and 2,400.00.
+fn year_with_equal_refund(amount: Money, among: groups.Group) -> Street {
+  var input = street.parse(year)
+  input.receipts.push(Receipt { amount: -amount, paid_by: 0, split: :equal, among })
+  input
+}
+
+test "a refund can take a final bill to zero, but not below" {
+  expect settle(year_with_equal_refund(2400, 0b10)).bills == [316_000, 0]
+  expect settle(year_with_equal_refund(2400.01, 0b10)) fails NegativeBill { person: 1, cents: -1 }
+}
+
+test "of several negative bills, the first listed is named" {
+  expect settle(year_with_equal_refund(8000, 0b11)) fails NegativeBill { person: 0, cents: -84_000 }
+}
+
+test "half a cent below zero is allowed if the leftover cent makes it up" {
+  half_a_cent_each = Receipt { amount: -0.01, paid_by: 0, split: :equal, among: 0b11 }
+  var first = year_with_equal_refund(3160, 0b01), second = year_with_equal_refund(2400, 0b10)
+  first.receipts.push(half_a_cent_each)
+  second.receipts.push(half_a_cent_each)
+  expect settle(first).bills == [0, 239_999]
+  expect settle(second) fails NegativeBill { person: 1, cents: -1 }
 }
 
 test "a year that goes as planned ends with the planned bills" (seed: u32) {
