@@ -416,6 +416,146 @@ fn year_starting_with(receipt: Str) -> Text {
   year_with(`"receipts": [`, `"receipts": [` + receipt + ",")
 }
 
+fn year_ending_with(receipt: Str) -> Text { year_with(`["Ben"] }`, `["Ben"] },` + receipt) }
+
+const tire_returned =
+  `{"name": "tire returned", "amount": -100, "paid_by": "Ann", "split": "miles"}`
+
+test "a refund lowers the bills and its receiver's Paid, and gets a line" with scenarios {
+  input = year_ending_with(tire_returned)
+  expect_settled(input, """
+    SETTLING UP
+      Receipts come to 5,460.00, of which 5,100.00 is for the package.
+      That's after refunds of 100.00.
+      At the miles driven, the cheapest package costs 5,000.00.
+
+      Neighbor   Package  By miles  Equally  Final bill      Paid    Owes
+      Ann       3,060.00     75.00     0.00    3,135.00  3,160.00  -25.00
+      Ben       2,040.00    225.00    60.00    2,325.00  2,300.00   25.00
+
+    WHO PAYS WHOM
+      Ben pays Ann 25.00
+    """)
+}
+
+test "a refund can come before the receipt that it cancels" with scenarios {
+  input = year_starting_with(
+    `{"name": "fine overturned", "amount": -60, "paid_by": "Ann", "split": "equal", "among": ["Ben"]}`
+  )
+
+  expect_settled(input, """
+    SETTLING UP
+      Receipts come to 5,500.00, of which 5,100.00 is for the package.
+      That's after refunds of 60.00.
+      At the miles driven, the cheapest package costs 5,000.00.
+
+      Neighbor   Package  By miles  Equally  Final bill      Paid    Owes
+      Ann       3,060.00    100.00     0.00    3,160.00  3,200.00  -40.00
+      Ben       2,040.00    300.00     0.00    2,340.00  2,300.00   40.00
+
+    WHO PAYS WHOM
+      Ben pays Ann 40.00
+    """)
+}
+
+test "a receipt for 0 isn't a refund" with scenarios {
+  with_tool(() => {
+    for zero in ["0", "-0", "-0.00"] {
+      wash = `{"name": "free wash", "amount": ` + zero + `, "paid_by": "Ben", "split": "equal"}`
+      expect run_command("--settle", input: year_ending_with(wash))
+        == CommandResult { stdout: year_report.utf8_lossy() }
+    }
+  })
+}
+
+test "without --settle, a refund changes nothing" with scenarios {
+  with_tool(() => {
+    (planned, _) = year_report.cut_bytes("\nSETTLING UP")
+    expect run_command("", input: year_ending_with(tire_returned))
+      == CommandResult { stdout: planned.utf8_lossy() }
+  })
+}
+
+fn hatchback_year(receipts: List<Str>) -> Text {
+  file_of([
+    (
+      "neighbors",
+      [
+        `{"name": "Ann", "miles": 1000}`,
+        `{"name": "Ben", "miles": 2000}`,
+        `{"name": "Cleo", "miles": 3000, "driven": 4000}`,
+      ],
+    ),
+    ("cars", [`{"name": "hatchback", "seats": 5, "price": 1800, "per_mile": 0.1}`]),
+    ("insurance", [`{"name": "standard", "price": 300}`]),
+    ("receipts", receipts),
+  ])
+}
+
+test "a refund that matches no receipt makes a part negative" with scenarios {
+  input = hatchback_year([
+    `{"name": "lease, insurance and fuel", "amount": 2800, "paid_by": "Ann", "split": "package"}`,
+    `{"name": "permit rebate", "amount": -100, "paid_by": "Cleo", "split": "equal"}`,
+  ])
+
+  expect_settled(input, """
+    SETTLING UP
+      Receipts come to 2,700.00, of which 2,800.00 is for the package.
+      That's after refunds of 100.00.
+      At the miles driven, the cheapest package costs 2,800.00.
+
+      Neighbor   Package  By miles  Equally  Final bill      Paid       Owes
+      Ann         800.00      0.00   -33.33      766.67  2,800.00  -2,033.33
+      Ben         900.00      0.00   -33.33      866.67      0.00     866.67
+      Cleo      1,100.00      0.00   -33.34    1,066.66   -100.00   1,166.66
+
+    WHO PAYS WHOM
+      Cleo pays Ann 1,166.66
+      Ben pays Ann 866.67
+    """)
+}
+
+test "the largest refund is counted, and the package's total can be negative" with scenarios {
+  input = hatchback_year([
+    `{"name": "repair", "amount": 1000000000, "paid_by": "Ben", "split": "equal"}`,
+    `{"name": "premium returned", "amount": -50.01, "paid_by": "Ann", "split": "package"}`,
+    `{"name": "repair", "amount": 900, "paid_by": "Ben", "split": "equal"}`,
+    `{"name": "claim paid", "amount": -1000000000, "paid_by": "Cleo", "split": "equal"}`,
+  ])
+
+  expect_settled(input, """
+    SETTLING UP
+      Receipts come to 849.99, of which -50.01 is for the package.
+      That's after refunds of 1,000,000,050.01.
+      At the miles driven, the cheapest package costs 2,800.00.
+
+      Neighbor  Package  By miles  Equally  Final bill               Paid               Owes
+      Ann        -14.29      0.00   300.00      285.71             -50.01             335.72
+      Ben        -16.07      0.00   300.00      283.93   1,000,000,900.00  -1,000,000,616.07
+      Cleo       -19.65      0.00   300.00      280.35  -1,000,000,000.00   1,000,000,280.35
+
+    WHO PAYS WHOM
+      Cleo pays Ben 1,000,000,280.35
+      Ann pays Ben 335.72
+    """)
+}
+
+test "a refund past the limit is refused, and so is a negative transfer" with scenarios {
+  too_large = hatchback_year([
+    `{"name": "repair", "amount": 1000000000, "paid_by": "Ben", "split": "equal"}`,
+    `{"name": "repair", "amount": 900, "paid_by": "Ben", "split": "equal"}`,
+    `{"name": "claim paid", "amount": -1000000000.01, "paid_by": "Cleo", "split": "equal"}`,
+  ])
+
+  backward = year_ending_with(tire_returned).replace(`"amount": 200`, `"amount": -200`)
+  with_tool(() => {
+    expect run_command("--settle", input: too_large)
+      == refusal(2, `"receipts[2].amount": must be -1000000000 to 1000000000`)
+    expect run_command("--settle", input: backward)
+      == refusal(2, `"transfers[0].amount": must be 0 to 1000000000`)
+  })
+}
+
 test "a refund that would make a final bill negative only matters to --settle" with scenarios {
   with_tool(() => {
     input = year_starting_with(

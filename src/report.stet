@@ -245,9 +245,11 @@ pub fn write_settlement<E>(street: Street, settled: Settlement, print: fn(Str) f
   total = street.receipts.sum(receipt => receipt.amount)
   for_package =
     street.receipts.filter(receipt => receipt.split is :package).sum(receipt => receipt.amount)
+  refunded = street.receipts.filter(receipt => receipt.amount < 0).sum(refund => -refund.amount)
   print("")
   print("SETTLING UP")
   print("  Receipts come to {money(total)}, of which {money(for_package)} is for the package.")
+  if refunded > 0 { print("  That's after refunds of {money(refunded)}.") }
   print("  At the miles driven, the cheapest package costs {cents(settled.package_cost)}.")
   print("")
   write_table(settlement_rows(street, settled), [Align.left] + List.filled(6, Align.right), print)
