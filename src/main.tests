@@ -578,6 +578,8 @@ fn expect_the_models_settlement(input: Street) -> Text {
   why_not = planned.refusal() else driven.refusal().map(why => "at the miles driven, {why}")
   if why_not is some(message) {
     expect answer == refusal(1, ([message] + planned.unneeded_section()).join("\n"))
+  } else if driven.refusal_of_refunds() is some(message) {
+    expect answer == refusal(2, message)
   } else {
     lines = planned.report() + driven.settling_sections() + planned.subgroups_section()
     expect answer == CommandResult { stdout: lines.join("\n") + "\n" }
@@ -595,6 +597,17 @@ test "a drawn year's file gets the model's settlement, or its refusal" with scen
     expect errors.has("")
     expect errors.any(error => error.starts_with("fair-shares: no package"))
     expect errors.any(error => error.starts_with("fair-shares: at the miles driven, no package"))
+  })
+}
+
+test "a drawn year's file with refunds gets the model's answer too" with scenarios {
+  with_tool(() => {
+    errors = List.filled_by(100, seed => {
+      expect_the_models_settlement(samples.with_a_refunded_year(samples.busy_street(seed), seed))
+    })
+
+    expect errors.has("")
+    expect errors.any(error => error.starts_with("fair-shares: refunds would leave"))
   })
 }
 

@@ -442,6 +442,26 @@ fn Model.payments_section(self, take owes: List<Int>) -> List<Text> {
   lines
 }
 
+fn Model.final_bills(self) -> List<Int> {
+  exact = List.filled_by(@street.neighbors.size, person => {
+    sum_of(@street.receipts.map(receipt => @portion(receipt, person)))
+  })
+
+  in_cents(exact, @street.receipts.sum(receipt => receipt.amount.units))
+}
+
+// Why the refunds can't be counted, if they can't, from the model at the miles driven.
+pub fn Model.refusal_of_refunds(self) -> Text? {
+  for person, bill in @final_bills() {
+    if bill < 0 {
+      return "refunds would leave {@names(2.pow(person))} with a final bill of {amount(bill)}"
+        + ", and no bill can be negative"
+    }
+  }
+
+  none
+}
+
 // What --settle adds to the report, from the model at the miles driven.
 pub fn Model.settling_sections(self) -> List<Text> {
   receipts = @street.receipts
@@ -452,16 +472,12 @@ pub fn Model.settling_sections(self) -> List<Text> {
   ]
 
   total = receipts.sum(receipt => receipt.amount.units)
-  exact = List.filled_by(@street.neighbors.size, person => {
-    sum_of(receipts.map(receipt => @portion(receipt, person)))
-  })
-
   var owes = List<Int>()
   var rows: List<List<Text>> = [
     ["Neighbor", "Package", "By miles", "Equally", "Final bill", "Paid", "Owes"],
   ]
 
-  for person, bill in in_cents(exact, total) {
+  for person, bill in @final_bills() {
     parts = kinds.map(kind => sum_of(kind.map(receipt => @portion(receipt, person))))
     owes.push(bill - @paid(person))
     amounts = in_cents(parts, bill) + [bill, @paid(person), owes[person]]
@@ -469,14 +485,17 @@ pub fn Model.settling_sections(self) -> List<Text> {
   }
 
   for_package = amount(kinds[0].sum(receipt => receipt.amount.units))
-  [
+  refunds = receipts.map(receipt => -receipt.amount.units).filter(cents => cents > 0)
+  var lines: List<Text> = [
     "",
     "SETTLING UP",
     "  Receipts come to {amount(total)}, of which {for_package} is for the package.",
-    "  At the miles driven, the cheapest package costs {amount(@cost(@everyone()))}.",
-    "",
   ]
-    + aligned(rows, "lrrrrrr")
-    + [""]
-    + @payments_section(owes)
+
+  if not refunds.is_empty() {
+    lines.push("  That's after refunds of {amount(refunds.sum())}.")
+  }
+
+  lines.push("  At the miles driven, the cheapest package costs {amount(@cost(@everyone()))}.")
+  lines + [""] + aligned(rows, "lrrrrrr") + [""] + @payments_section(owes)
 }

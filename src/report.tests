@@ -55,10 +55,15 @@ test "the report is the model's on streets that reach each of its rare cases" {
   }
 }
 
-fn expect_the_models_settlement(seed: Int) -> List<Text> {
-  street = samples.with_a_year(samples.served_busy_street(seed), seed)
+fn printed_settlement(street: Street) -> List<Text> {
   var lines = List<Text>()
   write_settlement(street, settlement.settle(street), line => lines.push(line))
+  lines
+}
+
+fn expect_the_models_settlement(seed: Int) -> List<Text> {
+  street = samples.with_a_year(samples.served_busy_street(seed), seed)
+  lines = printed_settlement(street)
   expect lines == Model(street).at_miles_driven().settling_sections()
   lines
 }
@@ -74,4 +79,33 @@ test "years are settled as the model settles them, with every number of payments
   expect years.any(
     lines => lines[3].ends_with("costs 0.00.") and not lines[2].contains("which 0.00")
   )
+}
+
+// Returns no lines if the year is refused.
+fn expect_the_models_refunds(seed: Int) -> List<Text> {
+  street = samples.with_a_refunded_year(samples.served_busy_street(seed), seed)
+  expected = Model(street).at_miles_driven()
+  if expected.refusal_of_refunds() is not none {
+    expect settlement.settle(street) fails settlement.NegativeBill { .. }
+    return []
+  }
+
+  lines = printed_settlement(street)
+  expect lines == expected.settling_sections()
+  lines
+}
+
+test "a drawn year with refunds is settled or refused as the model says" (seed: u32) {
+  _ = expect_the_models_refunds(seed)
+}
+
+test "refunds are counted as the model counts them, in years that reach each rare case" {
+  years = List.filled_by(300, seed => expect_the_models_refunds(seed).join("\n"))
+  expect years.has("")
+  rare = [
+    "after refunds of 0.01.",
+    "of which -",
+    "come to 0.00, of which 0.00 is for the package.\n  That's",
+  ]
+  expect rare.filter(words => not years.any(year => year.contains(words))) == []
 }

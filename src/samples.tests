@@ -144,6 +144,15 @@ pub fn served_busy_street(seed: Int) -> Street {
   Street { neighbors, catalog: Catalog(cars, add_ons, bands) }
 }
 
+// Its amount is from 0 to 3 times `cents`.
+pub fn draw_receipt(edit rng: Rng, people: Int, cents: Int) -> Receipt {
+  split = Sharing.all[rng.below(3)]
+  everyone = 2.pow(people) - 1
+  among = if split is :equal and rng.chance(0.7) { 1 + rng.below(everyone) } else { everyone }
+  amount = Money.units(cents * rng.below(4))
+  Receipt { amount, paid_by: rng.below(people), split, among }
+}
+
 // Adds miles driven, receipts and transfers. Their steps are drawn as a busy street's are.
 pub fn with_a_year(take street: Street, seed: Int) -> Street {
   var rng = random.new(-seed - 1)
@@ -154,14 +163,7 @@ pub fn with_a_year(take street: Street, seed: Int) -> Street {
     if rng.chance(0.7) { neighbor.driven = miles * rng.below(4) }
   }
 
-  for _ in 0..rng.below(9) {
-    split = Sharing.all[rng.below(3)]
-    everyone = 2.pow(people) - 1
-    among = if split is :equal and rng.chance(0.7) { 1 + rng.below(everyone) } else { everyone }
-    amount = Money.units(cents * rng.below(4))
-    street.receipts.push(Receipt { amount, paid_by: rng.below(people), split, among })
-  }
-
+  for _ in 0..rng.below(9) { street.receipts.push(draw_receipt(edit rng, people, cents)) }
   for _ in 0..rng.below(5) {
     (from, to) = (rng.below(people), rng.below(people))
     amount = Money.units(cents * rng.below(4))
@@ -169,6 +171,16 @@ pub fn with_a_year(take street: Street, seed: Int) -> Street {
   }
 
   street
+}
+
+// Adds a year in which about a quarter of the receipts are refunds.
+pub fn with_a_refunded_year(take street: Street, seed: Int) -> Street {
+  var rng = random.new(seed), year = with_a_year(street, seed)
+  for edit receipt in year.receipts {
+    if rng.chance(0.25) { receipt.amount = -receipt.amount }
+  }
+
+  year
 }
 
 fn field(name: Str, value: Str) -> Text { "\"{name}\": {value}" }
