@@ -1,7 +1,9 @@
 // These tests run the real main on a simulated machine.
+import random
 import tasks
 import server/scenarios { CommandResult, run_command, start_command }
 import ./catalog { AddOn, Car, Catalog }
+import ./ledger { Receipt }
 import ./model { Model }
 import ./samples
 
@@ -608,6 +610,46 @@ test "a drawn year's file with refunds gets the model's answer too" with scenari
 
     expect errors.has("")
     expect errors.any(error => error.starts_with("fair-shares: refunds would leave"))
+  })
+}
+
+fn run_settle(input: Street) -> CommandResult {
+  run_command("--settle", input: samples.file_for(input))
+}
+
+fn without_refunds_line(answer: CommandResult) -> CommandResult {
+  lines = answer.stdout.lines().filter(line => not line.starts_with("  That's after refunds of"))
+  CommandResult { ..answer, stdout: lines.join("\n") }
+}
+
+test "a receipt that's refunded in full only changes the refunds' total" with scenarios {
+  with_tool(() => {
+    var rng = random.new(1)
+    for seed in 0..100 {
+      var input = samples.with_a_refunded_year(samples.served_busy_street(seed), seed)
+      was = run_settle(input)
+      receipt = samples.draw_receipt(edit rng, input.neighbors.size, 1 + rng.below(33_333_333_333))
+      for entry in [receipt, Receipt { ..receipt, amount: -receipt.amount }] {
+        input.receipts.insert(rng.below(input.receipts.size + 1), entry)
+      }
+
+      expect without_refunds_line(run_settle(input)) == without_refunds_line(was)
+    }
+  })
+}
+
+test "the order of the receipts changes neither a report nor a negative bill's refusal"
+    with scenarios {
+  with_tool(() => {
+    var rng = random.new(1)
+    for seed in 0..100 {
+      var input = samples.with_a_refunded_year(samples.served_busy_street(seed), seed)
+      was = run_settle(input)
+      rng.shuffle(edit input.receipts)
+      expect run_settle(input) == was
+      input.receipts.sort_by(receipt => receipt.amount)  // The refunds come first.
+      expect run_settle(input) == was
+    }
   })
 }
 
