@@ -85,3 +85,17 @@ N16 pays N4 122,537,541,700.43
 N16 pays N6 29,437,888,110.01
 N16 pays N3 2,156,097,480.33
 END
+
+# Each receipt is now listed twice and refunded once, and all 100,000 refunds come first.
+{
+  sed '/"receipts"/q' year.json
+  sed -n '/"paid_by"/ { s/^,//; s/"amount": /&-/; s/$/,/; p; }' year.json
+  sed -n '/"paid_by"/ { s/^,//; s/$/,/; p; }' year.json
+  sed '1,/"receipts"/d' year.json
+} > refunded.json
+
+"$PROGRAM" --settle refunded.json > refunded
+awk -v added="  That's after refunds of 99,999,999,947,996.85." '
+  { print }
+  /^  Receipts come to/ { print added }
+' report | diff - refunded
