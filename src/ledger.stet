@@ -22,6 +22,10 @@ pub data Receipt {
   among: Group,  // Everyone, unless an equal receipt lists fewer.
 }
 
+pub spec fn has_no_refund(receipts: [Receipt]) -> Bool {
+  every receipt in receipts { receipt.amount.units >= 0 }
+}
+
 pub data Transfer { from: Person, to: Person, amount: Price }
 
 // The same, as the file has them.

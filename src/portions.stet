@@ -6,7 +6,7 @@ part proofs/portions
 
 import big { Integer }
 import ./groups { Group, is_member }
-import ./ledger { Receipt, Sharing }
+import ./ledger { Receipt, Sharing, has_no_refund }
 import ./rounding { values }
 import ./street { Street }
 
@@ -122,7 +122,11 @@ fn portions_of(receipt: Receipt, street: Street, shares: [i128], cent: Integer) 
   proved require divides(stakes(receipt.split, receipt.among, street, shares).sum(), cent.value())
   claim result.size == street.neighbors.size
   claim every person, own in result {
-    own.value() == portion(receipt, person, street, shares, cent.value()) and own.value() >= 0
+    own.value() == portion(receipt, person, street, shares, cent.value())
+  }
+
+  claim if receipt.amount.units >= 0 {
+    every own in result { own.value() >= 0 }
   }
 
   claim values(result).sum() == receipt.amount.units * cent.value()
@@ -150,7 +154,11 @@ fn column(split: Sharing, street: Street, shares: [i128], cent: Integer) -> List
   proved require are_shares_for(shares, street), is_fine_enough(cent.value(), street, shares)
   claim result.size == street.neighbors.size
   claim every person, own in result {
-    own.value() == exact_part(split, person, street, shares, cent.value()) and own.value() >= 0
+    own.value() == exact_part(split, person, street, shares, cent.value())
+  }
+
+  claim if has_no_refund(street.receipts) {
+    every own in result { own.value() >= 0 }
   }
 
   claim values(result).sum() == spent_on(split, street.receipts) * cent.value()
@@ -159,7 +167,10 @@ fn column(split: Sharing, street: Street, shares: [i128], cent: Integer) -> List
   for done, receipt in street.receipts {
     invariant totals.size == street.neighbors.size
     invariant values(totals).sum() == spent_on(split, street.receipts[..done]) * cent.value()
-    invariant every own in totals { own.value() >= 0 }
+    invariant if has_no_refund(street.receipts) {
+      every own in totals { own.value() >= 0 }
+    }
+
     invariant every person, own in totals {
       own.value() == street.receipts[..done].sum(earlier => {
         if earlier.split == split {
@@ -191,7 +202,10 @@ pub fn final_bills(street: Street, shares: [i128]) -> FinalBills {
   proved require are_shares_for(shares, street)
   claim result.bills.size == street.neighbors.size
   claim result.bills.sum() == street.receipts.sum(receipt => receipt.amount.units)
-  claim every bill in result.bills { bill >= 0 }
+  claim if has_no_refund(street.receipts) {
+    every bill in result.bills { bill >= 0 }
+  }
+
   claim any cent: Integer {
     are_rounded_once(result.bills, result.parts, street, shares, cent.value())
   }

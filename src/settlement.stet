@@ -3,9 +3,10 @@ part proofs/settlement
 
 import big { Integer }
 import ./groups { Person }
+import ./ledger
 import ./packages { Package }
 import ./payments { Payment }
-import ./portions
+import ./portions { FinalBills }
 import ./shapley
 import ./split { Split }
 import ./street { Street }
@@ -27,6 +28,14 @@ spec fn paid_by(person: Int, street: Street) -> Int {
   street.receipts.sum(receipt => if receipt.paid_by == person { receipt.amount.units } else { 0 })
     + street.transfers.sum(given => if given.from == person { given.amount.units } else { 0 })
     - street.transfers.sum(taken => if taken.to == person { taken.amount.units } else { 0 })
+}
+
+spec fn are_due(due: FinalBills, shared: Split, driven: Street) -> Bool {
+  split.is_split_of(shared, driven)
+    and due.bills.sum() == driven.receipts.sum(receipt => receipt.amount.units)
+    and any cent: Integer {
+      portions.are_rounded_once(due.bills, due.parts, driven, shared.shares, cent.value())
+    }
 }
 
 // The receipts are shared by this split of the street at the miles driven.
@@ -52,7 +61,18 @@ spec fn went_as_planned(street: Street, planned: Split) -> Bool {
 pub fn settle(street: Street) -> Settlement {
   spec people = street.neighbors.size
   claim every package: Package {
-    if split.serves(package, street.as_driven(), (1 << people) - 1) { succeeds }
+    if split.serves(package, street.as_driven(), (1 << people) - 1) {
+      succeeds or (fails NegativeBill { .. } and not ledger.has_no_refund(street.receipts))
+    }
+  }
+
+  // Refunds are only refused for a bill that really would be negative.
+  claim if fails NegativeBill { person, cents } {
+    cents < 0 and any shared: Split {
+      any due: FinalBills {
+        are_due(due, shared, street.as_driven()) and due.bills.get(person) == cents
+      }
+    }
   }
 
   claim if succeeds {
@@ -65,7 +85,7 @@ pub fn settle(street: Street) -> Settlement {
   }
 
   claim every planned: Split {
-    if succeeds and went_as_planned(street, planned) { result.bills == planned.bills }
+    if went_as_planned(street, planned) { succeeds and result.bills == planned.bills }
   }
 
   // After the payments, each neighbor has paid exactly their final bill.
@@ -83,7 +103,7 @@ pub fn settle(street: Street) -> Settlement {
 
   driven = street.as_driven()
   shared = split.split(driven)
-  portions.FinalBills { bills, parts } = portions.final_bills(driven, shared.shares)
+  FinalBills { bills, parts } = portions.final_bills(driven, shared.shares)
   prove every planned: Split {
     if went_as_planned(street, planned) { bills == planned.bills }
   } by {

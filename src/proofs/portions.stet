@@ -85,12 +85,20 @@ pub proof fn share_as_billed(
   require rounding.follows_rule(shares, orders, planned), shares.sum() == cost * orders
   require every receipt in street.receipts { receipt.split is :package }
   require street.receipts.sum(receipt => receipt.amount.units) == cost, bills.sum() == cost
-  require every bill in bills { bill >= 0 }
 
   claim bills == planned
 
   // If the package is free, every bill is zero. Otherwise the exact bills are the shares, scaled.
-  if cost != 0 {
+  if cost == 0 {
+    prove every person, _ in shares { exact_bill(person, street, shares, cent) == 0 } by {
+      sum_scaled(
+        street.receipts,
+        cent / shares.size,
+        receipt => receipt.amount.units,
+        receipt => portion(receipt, person, street, shares, cent),
+      )
+    }
+  } else {
     spec first = street.receipts[0]
     prove divides(stakes(first.split, first.among, street, shares).sum(), cent)
     spec per_share = cent / shares.sum()

@@ -1,8 +1,10 @@
 part of rounding
 
 pub proof fn keeps_signs(numerators: [Int], denominator: Int, cents: [Int]) {
-  require follows_rule(numerators, denominator, cents), every share in numerators { share >= 0 }
-  claim every rounded in cents { rounded >= 0 }
+  require follows_rule(numerators, denominator, cents)
+  claim every at, share in numerators {
+    if share >= 0 { cents[at] >= 0 }
+  }
 }
 
 // The rule leaves no choice, and doesn't depend on the terms that the fractions are written in.

@@ -13,7 +13,7 @@ proof fn the_plan_stands(
     portions.are_rounded_once(bills, parts, street, shared.shares, cent.value())
   }
 
-  require bills.sum() == planned.bills.sum(), every bill in bills { bill >= 0 }
+  require bills.sum() == planned.bills.sum()
   claim bills == planned.bills
 
   spec people = street.neighbors.size
