@@ -52,6 +52,14 @@ spec fn is_fine_enough(cent: Int, street: Street, shares: [Int]) -> Bool {
 
 spec fn divides(divisor: Int, number: Int) -> Bool { divisor > 0 and number % divisor == 0 }
 
+// The units that are used. They don't depend on the receipts, so two years can be compared in them.
+spec fn units_per_cent(street: Street, shares: [Int]) -> Int {
+  opaque
+
+  stakes(:package, 0, street, shares).sum() * stakes(:miles, 0, street, shares).sum()
+    * multiple_of_headcounts
+}
+
 // A neighbor's portions of all the receipts that are shared in one way.
 spec fn exact_part(split: Sharing, person: Int, street: Street, shares: [Int], cent: Int) -> Int {
   street.receipts.sum(receipt => {
@@ -81,8 +89,8 @@ pub spec fn are_rounded_once(
   parts: [List<Int>],
   street: Street,
   shares: [Int],
-  cent: Int,
 ) -> Bool {
+  cent = units_per_cent(street, shares)
   is_fine_enough(cent, street, shares)
     and rounding.follows_rule(exact_bills(street, shares, cent), cent, bills)
     and parts.size == bills.size
@@ -108,6 +116,7 @@ fn weights(split: Sharing, among: Group, street: Street, shares: [i128]) -> List
 // A multiple of the total of any receipt's weights, so that no portion has to be rounded.
 fn common_denominator(street: Street, shares: [i128]) -> Integer {
   proved require are_shares_for(shares, street)
+  claim result.value() == units_per_cent(street, shares)
   claim is_fine_enough(result.value(), street, shares)
 
   everyone = groups.everyone(street.neighbors.size)
@@ -206,9 +215,7 @@ pub fn final_bills(street: Street, shares: [i128]) -> FinalBills {
     every bill in result.bills { bill >= 0 }
   }
 
-  claim any cent: Integer {
-    are_rounded_once(result.bills, result.parts, street, shares, cent.value())
-  }
+  claim are_rounded_once(result.bills, result.parts, street, shares)
 
   cent = common_denominator(street, shares)
   for_package = column(:package, street, shares, cent)
@@ -238,6 +245,5 @@ pub fn final_bills(street: Street, shares: [i128]) -> FinalBills {
     parts.push(rounding.round_big_to_total(own, cent, bill))
   }
 
-  prove are_rounded_once(bills, parts, street, shares, cent.value())
   FinalBills { bills, parts }
 }

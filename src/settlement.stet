@@ -1,12 +1,12 @@
 // Settles the year: final bills from the receipts, against what each neighbor has paid so far.
 part proofs/settlement
 
-import big { Integer }
 import ./groups { Person }
 import ./ledger
 import ./packages { Package }
 import ./payments { Payment }
 import ./portions { FinalBills }
+import ./rounding
 import ./shapley
 import ./split { Split }
 import ./street { Street }
@@ -33,18 +33,14 @@ spec fn paid_by(person: Int, street: Street) -> Int {
 spec fn are_due(due: FinalBills, shared: Split, driven: Street) -> Bool {
   split.is_split_of(shared, driven)
     and due.bills.sum() == driven.receipts.sum(receipt => receipt.amount.units)
-    and any cent: Integer {
-      portions.are_rounded_once(due.bills, due.parts, driven, shared.shares, cent.value())
-    }
+    and portions.are_rounded_once(due.bills, due.parts, driven, shared.shares)
 }
 
 // The receipts are shared by this split of the street at the miles driven.
 spec fn goes_by(settled: Settlement, shared: Split, driven: Street) -> Bool {
   split.is_split_of(shared, driven)
     and settled.package_cost == shared.bills.sum()
-    and any cent: Integer {
-      portions.are_rounded_once(settled.bills, settled.parts, driven, shared.shares, cent.value())
-    }
+    and portions.are_rounded_once(settled.bills, settled.parts, driven, shared.shares)
 }
 
 // Everyone drove as planned, and the receipts are all for the package and add up to its cost.

@@ -75,13 +75,13 @@ pub proof fn share_as_billed(
   parts: [List<Int>],
   street: Street,
   shares: [Int],
-  cent: Int,
   planned: [Int],
   orders: Int,
 ) {
   spec cost = planned.sum()
+  spec cent = units_per_cent(street, shares)
 
-  require are_shares_for(shares, street), are_rounded_once(bills, parts, street, shares, cent)
+  require are_shares_for(shares, street), are_rounded_once(bills, parts, street, shares)
   require rounding.follows_rule(shares, orders, planned), shares.sum() == cost * orders
   require every receipt in street.receipts { receipt.split is :package }
   require street.receipts.sum(receipt => receipt.amount.units) == cost, bills.sum() == cost

@@ -9,9 +9,7 @@ proof fn the_plan_stands(
 ) {
   require went_as_planned(street, planned), split.is_split_of(shared, street)
   require portions.are_shares_for(shared.shares, street)
-  require any cent: Integer {
-    portions.are_rounded_once(bills, parts, street, shared.shares, cent.value())
-  }
+  require portions.are_rounded_once(bills, parts, street, shared.shares)
 
   require bills.sum() == planned.bills.sum()
   claim bills == planned.bills
@@ -24,21 +22,14 @@ proof fn the_plan_stands(
   prove shared.shares == planned.shares
 
   shapley.shares_add_up(costs, people, planned.shares)
-  prove every cent: Integer {
-    if portions.are_rounded_once(bills, parts, street, shared.shares, cent.value()) {
-      bills == planned.bills
-    }
-  } by {
-    if portions.are_rounded_once(bills, parts, street, shared.shares, cent.value()) {
-      portions.share_as_billed(
-        bills,
-        parts,
-        street,
-        shared.shares,
-        cent.value(),
-        planned.bills,
-        shapley.factorial(people),
-      )
-    }
-  }
+  prove rounding.follows_rule(planned.shares, shapley.factorial(people), planned.bills)
+  prove shared.shares.sum() == planned.bills.sum() * shapley.factorial(people)
+  portions.share_as_billed(
+    bills,
+    parts,
+    street,
+    shared.shares,
+    planned.bills,
+    shapley.factorial(people),
+  )
 }
