@@ -1,8 +1,8 @@
 // Settles the year: final bills from the receipts, against what each neighbor has paid so far.
-part proofs/settlement
+part proofs/receipts, proofs/settlement
 
 import ./groups { Person }
-import ./ledger
+import ./ledger { Receipt }
 import ./packages { Package }
 import ./payments { Payment }
 import ./portions { FinalBills }
@@ -31,6 +31,8 @@ spec fn paid_by(person: Int, street: Street) -> Int {
 }
 
 spec fn are_due(due: FinalBills, shared: Split, driven: Street) -> Bool {
+  opaque
+
   split.is_split_of(shared, driven)
     and due.bills.sum() == driven.receipts.sum(receipt => receipt.amount.units)
     and portions.are_rounded_once(due.bills, due.parts, driven, shared.shares)
@@ -38,9 +40,8 @@ spec fn are_due(due: FinalBills, shared: Split, driven: Street) -> Bool {
 
 // The receipts are shared by this split of the street at the miles driven.
 spec fn goes_by(settled: Settlement, shared: Split, driven: Street) -> Bool {
-  split.is_split_of(shared, driven)
+  are_due(FinalBills { bills: settled.bills, parts: settled.parts }, shared, driven)
     and settled.package_cost == shared.bills.sum()
-    and portions.are_rounded_once(settled.bills, settled.parts, driven, shared.shares)
 }
 
 // Everyone drove as planned, and the receipts are all for the package and add up to its cost.

@@ -1,5 +1,4 @@
 import ./catalog { Money }
-import ./ledger { Receipt }
 import ./samples
 
 const year: [u8] = embed "../examples/year.json"

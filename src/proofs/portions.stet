@@ -123,3 +123,75 @@ pub proof fn share_as_billed(
     )
   }
 }
+
+proof fn portions_cancel(
+  a: Street,
+  b: Street,
+  extra: [Receipt],
+  shares: [Int],
+  cent: Int,
+  person: Int,
+) {
+  require a.neighbors == b.neighbors, ledger.come_to_the_same(a.receipts, b.receipts, extra)
+  claim exact_bill(person, a, shares, cent) == exact_bill(person, b, shares, cent)
+  claim exact_parts(person, a, shares, cent) == exact_parts(person, b, shares, cent)
+
+  prove every receipt: Receipt {
+    portion(receipt, person, a, shares, cent) == portion(receipt, person, b, shares, cent)
+  }
+
+  prove if extra.size == 2 {
+    portion(extra[1], person, a, shares, cent) == -portion(extra[0], person, a, shares, cent)
+  }
+
+  permutation_sum(
+    a.receipts,
+    b.receipts + extra,
+    receipt => portion(receipt, person, a, shares, cent),
+  )
+  prove every split: Sharing {
+    exact_part(split, person, a, shares, cent) == exact_part(split, person, b, shares, cent)
+  } by {
+    permutation_sum(a.receipts, b.receipts + extra, receipt => {
+      if receipt.split == split { portion(receipt, person, a, shares, cent) } else { 0 }
+    })
+  }
+}
+
+pub proof fn are_shared_alike(
+  a: Street,
+  b: Street,
+  extra: [Receipt],
+  shares: [Int],
+  due: FinalBills,
+  other: FinalBills,
+) {
+  require a.neighbors == b.neighbors, ledger.come_to_the_same(a.receipts, b.receipts, extra)
+  require are_rounded_once(due.bills, due.parts, a, shares)
+  require are_rounded_once(other.bills, other.parts, b, shares),
+    due.bills.sum() == other.bills.sum()
+  claim due == other
+
+  prove units_per_cent(a, shares) == units_per_cent(b, shares)
+
+  spec cent = units_per_cent(a, shares)
+  prove every person in 0..a.neighbors.size {
+    exact_bill(person, a, shares, cent) == exact_bill(person, b, shares, cent)
+  } by {
+    portions_cancel(a, b, extra, shares, cent, person)
+  }
+
+  rounding.has_one_answer(
+    exact_bills(a, shares, cent),
+    cent,
+    due.bills,
+    1,
+    exact_bills(b, shares, cent),
+    other.bills,
+  )
+  prove every person, own in due.parts { own == other.parts[person] } by {
+    portions_cancel(a, b, extra, shares, cent, person)
+    spec exact = exact_parts(person, a, shares, cent)
+    rounding.has_one_answer(exact, cent, own, 1, exact, other.parts[person])
+  }
+}

@@ -1,5 +1,12 @@
 part of settlement
 
+proof fn has_one_split(street: Street, shared: Split, other: Split) {
+  require split.is_split_of(shared, street), split.is_split_of(other, street)
+  claim shared.shares == other.shares and shared.bills.sum() == other.bills.sum()
+
+  prove every group, cost in split.totals(other.costs) { split.totals(shared.costs)[group] == cost }
+}
+
 proof fn the_plan_stands(
   street: Street,
   planned: Split,
@@ -17,10 +24,7 @@ proof fn the_plan_stands(
   spec people = street.neighbors.size
   spec costs = split.totals(planned.costs)
 
-  // A street has just one split.
-  prove every group, cost in costs { split.totals(shared.costs)[group] == cost }
-  prove shared.shares == planned.shares
-
+  has_one_split(street, shared, planned)
   shapley.shares_add_up(costs, people, planned.shares)
   prove rounding.follows_rule(planned.shares, shapley.factorial(people), planned.bills)
   prove shared.shares.sum() == planned.bills.sum() * shapley.factorial(people)

@@ -1,0 +1,103 @@
+// Changes to the list of receipts that make no difference.
+part of settlement
+
+pub proof fn a_full_refund_cancels_its_receipt(
+  listed: Street,
+  without: Street,
+  receipt: Receipt,
+  refund: Receipt,
+) {
+  require only_differ_in_receipts(listed, without), ledger.is_full_refund(refund, receipt)
+  require is_permutation(listed.receipts, without.receipts + [receipt, refund])
+  claim if settle(listed) succeeds { not settle(without) fails }
+  claim if settle(without) succeeds { not settle(listed) fails }
+  claim if settle(listed) returns first and settle(without) returns second { first == second }
+
+  are_settled_alike(listed, without, [receipt, refund])
+}
+
+pub proof fn the_order_of_receipts_is_ignored(a: Street, b: Street) {
+  require only_differ_in_receipts(a, b), is_permutation(a.receipts, b.receipts)
+  claim if settle(a) succeeds { not settle(b) fails }
+  claim if settle(b) succeeds { not settle(a) fails }
+  claim if settle(a) returns first and settle(b) returns second { first == second }
+
+  are_settled_alike(a, b, [])
+}
+
+spec fn only_differ_in_receipts(a: Street, b: Street) -> Bool {
+  identical(a, Street { ..b, receipts: a.receipts })
+}
+
+proof fn are_settled_alike(a: Street, b: Street, extra: [Receipt]) {
+  require only_differ_in_receipts(a, b), ledger.come_to_the_same(a.receipts, b.receipts, extra)
+  claim if settle(a) succeeds { not settle(b) fails }
+  claim if settle(b) succeeds { not settle(a) fails }
+  claim if settle(a) returns first and settle(b) returns second { first == second }
+
+  prove a.as_driven().neighbors == b.as_driven().neighbors
+  prove only_differ_in_receipts(a.as_driven(), b.as_driven())
+  prove every person in 0..a.neighbors.size { paid_by(person, a) == paid_by(person, b) } by {
+    permutation_sum(a.receipts, b.receipts + extra, receipt => {
+      if receipt.paid_by == person { receipt.amount.units } else { 0 }
+    })
+  }
+
+  prove every shared: Split {
+    if split.is_split_of(shared, a.as_driven()) or split.is_split_of(shared, b.as_driven()) {
+      any package: Package {
+        split.serves(package, a.as_driven(), (1 << a.neighbors.size) - 1)
+          and split.serves(package, b.as_driven(), (1 << a.neighbors.size) - 1)
+      }
+    }
+  }
+
+  prove every shared: Split {
+    every due: FinalBills {
+      every other_shared: Split {
+        every other: FinalBills {
+          if are_due(due, shared, a.as_driven()) and are_due(other, other_shared, b.as_driven()) {
+            due == other and shared.bills.sum() == other_shared.bills.sum()
+          }
+        }
+      }
+    }
+  } by {
+    the_same_is_due(a.as_driven(), b.as_driven(), extra, shared, due, other_shared, other)
+  }
+
+  prove if settle(a) succeeds { not settle(b) fails split.NoPackage { .. } }
+  prove if settle(b) succeeds { not settle(a) fails split.NoPackage { .. } }
+  prove if settle(a) succeeds { not settle(b) fails NegativeBill { .. } }
+  prove if settle(b) succeeds { not settle(a) fails NegativeBill { .. } }
+  prove if settle(a) returns first and settle(b) returns second {
+    first.bills == second.bills
+      and first.parts == second.parts
+      and first.paid == second.paid
+      and first.package_cost == second.package_cost
+  }
+
+  prove if settle(a) returns first and settle(b) returns second {
+    first.payments == second.payments
+  }
+}
+
+proof fn the_same_is_due(
+  a: Street,
+  b: Street,
+  extra: [Receipt],
+  shared: Split,
+  due: FinalBills,
+  other_shared: Split,
+  other: FinalBills,
+) {
+  require only_differ_in_receipts(a, b), ledger.come_to_the_same(a.receipts, b.receipts, extra)
+  require are_due(due, shared, a), are_due(other, other_shared, b)
+  claim due == other and shared.bills.sum() == other_shared.bills.sum()
+
+  prove split.is_split_of(other_shared, a)
+
+  has_one_split(a, shared, other_shared)
+  permutation_sum(a.receipts, b.receipts + extra, receipt => receipt.amount.units)
+  portions.are_shared_alike(a, b, extra, shared.shares, due, other)
+}
