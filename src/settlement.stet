@@ -6,7 +6,6 @@ import ./ledger { Receipt }
 import ./packages { Package }
 import ./payments { Payment }
 import ./portions { FinalBills }
-import ./rounding
 import ./shapley
 import ./split { Split }
 import ./street { Street }
@@ -30,6 +29,7 @@ spec fn paid_by(person: Int, street: Street) -> Int {
     - street.transfers.sum(taken => if taken.to == person { taken.amount.units } else { 0 })
 }
 
+// The bills that the receipts come to by this split, whether or not one is negative.
 spec fn are_due(due: FinalBills, shared: Split, driven: Street) -> Bool {
   opaque
 

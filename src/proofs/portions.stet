@@ -136,10 +136,6 @@ proof fn portions_cancel(
   claim exact_bill(person, a, shares, cent) == exact_bill(person, b, shares, cent)
   claim exact_parts(person, a, shares, cent) == exact_parts(person, b, shares, cent)
 
-  prove every receipt: Receipt {
-    portion(receipt, person, a, shares, cent) == portion(receipt, person, b, shares, cent)
-  }
-
   prove if extra.size == 2 {
     portion(extra[1], person, a, shares, cent) == -portion(extra[0], person, a, shares, cent)
   }
@@ -171,8 +167,6 @@ pub proof fn are_shared_alike(
   require are_rounded_once(other.bills, other.parts, b, shares),
     due.bills.sum() == other.bills.sum()
   claim due == other
-
-  prove units_per_cent(a, shares) == units_per_cent(b, shares)
 
   spec cent = units_per_cent(a, shares)
   prove every person in 0..a.neighbors.size {

@@ -26,8 +26,6 @@ proof fn the_plan_stands(
 
   has_one_split(street, shared, planned)
   shapley.shares_add_up(costs, people, planned.shares)
-  prove rounding.follows_rule(planned.shares, shapley.factorial(people), planned.bills)
-  prove shared.shares.sum() == planned.bills.sum() * shapley.factorial(people)
   portions.share_as_billed(
     bills,
     parts,
