@@ -390,6 +390,65 @@ test "the package goes by exact shares, and not by rounded bills" with scenarios
     """)
 }
 
+test "a forgotten reading is pointed out, below the miles that are used" with scenarios {
+  expect_settled(year_with(`, "driven": 6000`, ""), """
+    SETTLING UP
+      Receipts come to 5,560.00, of which 5,100.00 is for the package.
+      At the miles driven, the cheapest package costs 4,600.00.
+
+      Neighbor  Miles planned  Miles driven
+      Ann               3,000         2,000
+      Ben               4,000         4,000
+      No miles driven were given for Ben, so the planned miles are used.
+
+      Neighbor   Package  By miles  Equally  Final bill      Paid    Owes
+      Ann       3,215.22    133.33     0.00    3,348.55  3,260.00   88.55
+      Ben       1,884.78    266.67    60.00    2,211.45  2,300.00  -88.55
+
+    WHO PAYS WHOM
+      Ann pays Ben 88.55
+    """)
+}
+
+test "a reading of 0 or as planned was given, but one that's null wasn't" with scenarios {
+  receipts = [
+    `{"name": "the year", "amount": 10500, "paid_by": "Dev", "split": "package"}`,
+    `{"name": "tire returned", "amount": -100, "paid_by": "Ann", "split": "miles"}`,
+  ]
+
+  input = example_with_built_in(`["tow bar", "tow bar"]`)
+    .replace(`"miles": 3000`, `"miles": 3000, "driven": 3000`)
+    .replace(`"miles": 2020`, `"miles": 2020, "driven": null`)
+    .replace(`"Cleo"`, `"Cleopatra Jones", "driven": 0`)
+    .replace(`"miles": 9000`, `"miles": 9000, "features": ["tow bar"]`)
+    .replace(`"insurance"`, "\"receipts\": [{receipts.join(", ")}], \"insurance\"")
+
+  expect_settled(input, """
+    SETTLING UP
+      Receipts come to 10,400.00, of which 10,500.00 is for the package.
+      That's after refunds of 100.00.
+      At the miles driven, the cheapest package costs 10,516.80.
+
+      Neighbor         Miles planned  Miles driven
+      Ann                      3,000         3,000
+      Ben                      2,020         2,020
+      Cleopatra Jones          1,510             0
+      Dev                      9,000         9,000
+      No miles driven were given for Ben and Dev, so the planned miles are used.
+
+      Neighbor          Package  By miles  Equally  Final bill       Paid       Owes
+      Ann              4,328.26    -21.40     0.00    4,306.86    -100.00   4,406.86
+      Ben              1,368.60    -14.41     0.00    1,354.19       0.00   1,354.19
+      Cleopatra Jones  1,584.96      0.00     0.00    1,584.96       0.00   1,584.96
+      Dev              3,218.18    -64.19     0.00    3,153.99  10,500.00  -7,346.01
+
+    WHO PAYS WHOM
+      Ann pays Dev 4,406.86
+      Cleopatra Jones pays Dev 1,584.96
+      Ben pays Dev 1,354.19
+    """)
+}
+
 test "miles driven that no package suits only matter to --settle" with scenarios {
   with_tool(() => {
     input = year_with("6000", "6001")
