@@ -642,7 +642,7 @@ fn expect_the_models_settlement(input: Street) -> Text {
   } else if driven.refusal_of_refunds() is some(message) {
     expect answer == refusal(2, message)
   } else {
-    lines = planned.report() + driven.settling_sections() + planned.subgroups_section()
+    lines = planned.report() + driven.settling_sections(input) + planned.subgroups_section()
     expect answer == CommandResult { stdout: lines.join("\n") + "\n" }
   }
 

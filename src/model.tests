@@ -462,8 +462,22 @@ pub fn Model.refusal_of_refunds(self) -> Text? {
   none
 }
 
+// The last column has the very miles that this model shares the receipts by.
+fn Model.miles_table(self, planned: Street) -> List<Text> {
+  var rows: List<List<Text>> = [["Neighbor", "Miles planned", "Miles driven"]], forgetful = 0
+  for person, neighbor in planned.neighbors {
+    used = @street.neighbors[person].miles
+    rows.push([neighbor.name, thousands(neighbor.miles), thousands(used)])
+    if neighbor.driven is none { forgetful += 2.pow(person) }
+  }
+
+  if forgetful == 0 { return aligned(rows, "lrr") }
+  aligned(rows, "lrr")
+    + ["  No miles driven were given for {@names(forgetful)}, so the planned miles are used."]
+}
+
 // What --settle adds to the report, from the model at the miles driven.
-pub fn Model.settling_sections(self) -> List<Text> {
+pub fn Model.settling_sections(self, planned: Street) -> List<Text> {
   receipts = @street.receipts
   kinds = [
     receipts.filter(receipt => receipt.split is :package),
@@ -497,5 +511,6 @@ pub fn Model.settling_sections(self) -> List<Text> {
   }
 
   lines.push("  At the miles driven, the cheapest package costs {amount(@cost(@everyone()))}.")
+  lines += [""] + @miles_table(planned)
   lines + [""] + aligned(rows, "lrrrrrr") + [""] + @payments_section(owes)
 }

@@ -64,7 +64,7 @@ fn printed_settlement(street: Street) -> List<Text> {
 fn expect_the_models_settlement(seed: Int) -> List<Text> {
   street = samples.with_a_year(samples.served_busy_street(seed), seed)
   lines = printed_settlement(street)
-  expect lines == Model(street).at_miles_driven().settling_sections()
+  expect lines == Model(street).at_miles_driven().settling_sections(street)
   lines
 }
 
@@ -79,6 +79,10 @@ test "years are settled as the model settles them, with every number of payments
   expect years.any(
     lines => lines[3].ends_with("costs 0.00.") and not lines[2].contains("which 0.00")
   )
+
+  // Some years have every reading, and in others three or more are missing.
+  notes = years.map(lines => lines.first_where(line => line.contains("No miles driven")))
+  expect notes.has(none) and notes.any(note => note is some(line) and line.count(",") >= 2)
 }
 
 // Returns no lines if the year is refused.
@@ -91,7 +95,7 @@ fn expect_the_models_refunds(seed: Int) -> List<Text> {
   }
 
   lines = printed_settlement(street)
-  expect lines == expected.settling_sections()
+  expect lines == expected.settling_sections(street)
   lines
 }
 
