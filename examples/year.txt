@@ -38,6 +38,10 @@ SETTLING UP
   Receipts come to 5,560.00, of which 5,100.00 is for the package.
   At the miles driven, the cheapest package costs 5,000.00.
 
+  Neighbor  Miles planned  Miles driven
+  Ann               3,000         2,000
+  Ben               4,000         6,000
+
   Neighbor   Package  By miles  Equally  Final bill      Paid     Owes
   Ann       3,060.00    100.00     0.00    3,160.00  3,260.00  -100.00
   Ben       2,040.00    300.00    60.00    2,400.00  2,300.00   100.00

@@ -273,6 +273,13 @@ test "a year with every kind of receipt, and transfers both ways" with scenarios
       Receipts come to 12,777.32, of which 11,726.06 is for the package.
       At the miles driven, the cheapest package costs 11,372.58.
 
+      Neighbor  Miles planned  Miles driven
+      Ann               3,000         2,140
+      Ben               2,020         2,020
+      Cleo              1,510             0
+      Dev               9,000        12,377
+      No miles driven were given for Ben, so the planned miles are used.
+
       Neighbor   Package  By miles  Equally  Final bill      Paid       Owes
       Ann       4,659.48    111.45    55.84    4,826.77  7,550.17  -2,723.40
       Ben       1,711.23    105.20    55.84    1,872.27  1,413.49     458.78
@@ -312,6 +319,12 @@ test "a free car that nobody drove is settled equally" with scenarios {
     SETTLING UP
       Receipts come to 30.00, of which 10.00 is for the package.
       At the miles driven, the cheapest package costs 0.00.
+
+      Neighbor  Miles planned  Miles driven
+      Ann                   0             0
+      Ben                   0             0
+      Cleo                  0             0
+      No miles driven were given for Ann, Ben and Cleo, so the planned miles are used.
 
       Neighbor  Package  By miles  Equally  Final bill   Paid    Owes
       Ann          3.34      3.33     3.33       10.00   0.00   10.00
@@ -353,6 +366,14 @@ test "transfers with no receipts are paid back" with scenarios {
       Receipts come to 0.00, of which 0.00 is for the package.
       At the miles driven, the cheapest package costs 2,200.00.
 
+      Neighbor  Miles planned  Miles driven
+      Ann               1,000         1,000
+      Ben               1,000         1,000
+      Cleo              1,000         1,000
+      Dev               1,000         1,000
+      Eve               1,000         1,000
+      No miles driven were given for Ann, Ben, Cleo, Dev and Eve, so the planned miles are used.
+
       Neighbor  Package  By miles  Equally  Final bill    Paid    Owes
       Ann          0.00      0.00     0.00        0.00   60.00  -60.00
       Ben          0.00      0.00     0.00        0.00   60.00  -60.00
@@ -380,6 +401,11 @@ test "the package goes by exact shares, and not by rounded bills" with scenarios
     SETTLING UP
       Receipts come to 1,010.00, of which 1,010.00 is for the package.
       At the miles driven, the cheapest package costs 1.01.
+
+      Neighbor  Miles planned  Miles driven
+      Ann                 100           100
+      Ben                 100           100
+      No miles driven were given for Ann and Ben, so the planned miles are used.
 
       Neighbor  Package  By miles  Equally  Final bill    Paid  Owes
       Ann        505.00      0.00     0.00      505.00  505.00  0.00
@@ -490,6 +516,10 @@ test "a refund lowers the bills and its receiver's Paid, and gets a line" with s
       That's after refunds of 100.00.
       At the miles driven, the cheapest package costs 5,000.00.
 
+      Neighbor  Miles planned  Miles driven
+      Ann               3,000         2,000
+      Ben               4,000         6,000
+
       Neighbor   Package  By miles  Equally  Final bill      Paid    Owes
       Ann       3,060.00     75.00     0.00    3,135.00  3,160.00  -25.00
       Ben       2,040.00    225.00    60.00    2,325.00  2,300.00   25.00
@@ -509,6 +539,10 @@ test "a refund can come before the receipt that it cancels" with scenarios {
       Receipts come to 5,500.00, of which 5,100.00 is for the package.
       That's after refunds of 60.00.
       At the miles driven, the cheapest package costs 5,000.00.
+
+      Neighbor  Miles planned  Miles driven
+      Ann               3,000         2,000
+      Ben               4,000         6,000
 
       Neighbor   Package  By miles  Equally  Final bill      Paid    Owes
       Ann       3,060.00    100.00     0.00    3,160.00  3,200.00  -40.00
@@ -565,6 +599,12 @@ test "a refund that matches no receipt makes a part negative" with scenarios {
       That's after refunds of 100.00.
       At the miles driven, the cheapest package costs 2,800.00.
 
+      Neighbor  Miles planned  Miles driven
+      Ann               1,000         1,000
+      Ben               2,000         2,000
+      Cleo              3,000         4,000
+      No miles driven were given for Ann and Ben, so the planned miles are used.
+
       Neighbor   Package  By miles  Equally  Final bill      Paid       Owes
       Ann         800.00      0.00   -33.33      766.67  2,800.00  -2,033.33
       Ben         900.00      0.00   -33.33      866.67      0.00     866.67
@@ -589,6 +629,12 @@ test "the largest refund is counted, and the package's total can be negative" wi
       Receipts come to 849.99, of which -50.01 is for the package.
       That's after refunds of 1,000,000,050.01.
       At the miles driven, the cheapest package costs 2,800.00.
+
+      Neighbor  Miles planned  Miles driven
+      Ann               1,000         1,000
+      Ben               2,000         2,000
+      Cleo              3,000         4,000
+      No miles driven were given for Ann and Ben, so the planned miles are used.
 
       Neighbor  Package  By miles  Equally  Final bill               Paid               Owes
       Ann        -14.29      0.00   300.00      285.71             -50.01             335.72

@@ -252,11 +252,32 @@ pub fn write_settlement<E>(street: Street, settled: Settlement, print: fn(Str) f
   if refunded > 0 { print("  That's after refunds of {money(refunded)}.") }
   print("  At the miles driven, the cheapest package costs {cents(settled.package_cost)}.")
   print("")
+  write_miles(street, print)
+  print("")
   write_table(settlement_rows(street, settled), [Align.left] + List.filled(6, Align.right), print)
   print("")
   print("WHO PAYS WHOM")
   if settled.payments.is_empty() { print("  Nobody owes anything.") }
   for payment in settled.payments { print(payment_line(street, payment)) }
+}
+
+fn write_miles<E>(street: Street, print: fn(Str) fails E) {
+  write_table(miles_rows(street), [:left, :right, :right], print)
+  without_reading = street.neighbors.filter(neighbor => neighbor.driven is none)
+  if not without_reading.is_empty() {
+    who = wording.listed(without_reading.map(neighbor => Text(neighbor.name)))
+    print("  No miles driven were given for {who}, so the planned miles are used.")
+  }
+}
+
+fn miles_rows(street: Street) -> List<List<Text>> {
+  driven = street.as_driven().neighbors
+  var rows: List<List<Text>> = [["Neighbor", "Miles planned", "Miles driven"]]
+  for person, planned in street.neighbors {
+    rows.push([planned.name, planned.miles.with_commas(), driven[person].miles.with_commas()])
+  }
+
+  rows
 }
 
 fn settlement_rows(street: Street, settled: Settlement) -> List<List<Text>> {

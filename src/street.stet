@@ -14,7 +14,7 @@ pub data Neighbor {
   seats: Seats = 1,
   risk: Risk = 0,
   features: List<Name> = [],
-  driven: OwnMiles? = none,  // Their real miles, or none if they drove as planned.
+  driven: OwnMiles? = none,  // Their real miles, or none to go by the planned ones.
 }
 
 pub type Neighbors = List<Neighbor>

@@ -42,6 +42,28 @@ SETTLING UP
 Receipts come to 99,999,999,947,996.85, of which 33,333,999,982,665.57 is for the package.
 At the miles driven, the cheapest package costs 199,999,529,999,999.99.
 
+Neighbor Miles planned Miles driven
+N0 10,000,000 10,000,000
+N1 10,000,000 9,999,999
+N2 10,000,000 9,999,996
+N3 10,000,000 9,999,991
+N4 10,000,000 9,999,984
+N5 10,000,000 9,999,975
+N6 10,000,000 9,999,964
+N7 10,000,000 9,999,951
+N8 10,000,000 9,999,936
+N9 10,000,000 9,999,919
+N10 10,000,000 9,999,900
+N11 10,000,000 9,999,879
+N12 10,000,000 9,999,856
+N13 10,000,000 9,999,831
+N14 10,000,000 9,999,804
+N15 10,000,000 9,999,775
+N16 10,000,000 9,999,744
+N17 10,000,000 9,999,711
+N18 10,000,000 9,999,676
+N19 10,000,000 9,999,639
+
 Neighbor Package By miles Equally Final bill Paid Owes
 N0 1,666,720,582,926.64 1,666,670,582,514.96 5,996,335,844,148.06 9,329,727,009,589.66 19,549,999,997,263.49 -10,220,272,987,673.83
 N1 1,666,720,416,256.25 1,666,670,415,847.90 4,329,335,845,015.44 7,662,726,677,119.59 19,549,999,997,263.75 -11,887,273,320,144.16
