@@ -188,6 +188,39 @@ test "a file that's refused has no feature pointed out" with scenarios {
   })
 }
 
+fn example_where_dev_needs(features: Str) -> Text {
+  add_ons = `{"name": "child seat", "price": 120}, {"name": "second child seat", "price": 120},`
+  example_with(`"miles": 9000`, `"miles": 9000, "features": ` + features)
+    .replace(`"add_ons": [`, `"add_ons": [` + add_ons)
+}
+
+test "a need that's listed twice is refused, with or without --settle" with scenarios {
+  with_tool(() => {
+    input = example_where_dev_needs(`["child seat", "tow bar", "child seat"]`)
+    message =
+      `Dev needs "child seat" twice, so list it once, or give the second one a name of its own`
+    for command in ["", "--settle"] {
+      expect run_command(command, input: input) == refusal(2, message)
+    }
+  })
+}
+
+test "a second child seat with a name of its own is bought too" with scenarios {
+  with_tool(() => {
+    input = example_where_dev_needs(`["child seat", "tow bar", "second child seat"]`)
+    expect run_command("", input: input).stdout.lines()[..8] == [
+      "THE CHEAPEST PACKAGE FOR EVERYONE",
+      "  Car        minivan                3,900.00",
+      "  Add-on     tow bar                  250.00",
+      "  Add-on     child seat               120.00",
+      "  Add-on     second child seat        120.00",
+      "  Insurance  new driver             1,600.00",
+      "  Mileage    15,530 miles at 0.34   5,280.20",
+      "  Total                            11,270.20",
+    ]
+  })
+}
+
 const year: [u8] = embed "../examples/year.json"
 const year_report: [u8] = embed "../examples/year.txt"
 
