@@ -56,7 +56,16 @@ StreetFile is Json
 
 pub data Mistake { message: Text }
 
+spec fn are_distinct(features: [Name]) -> Bool {
+  every at, feature in features { not features[..at].has(feature) }
+}
+
 pub fn parse(source: [u8]) -> Street {
+  // A package has one of each feature, so this is what gives each of a neighbor's needs its own.
+  claim if succeeds {
+    every neighbor in result.neighbors { are_distinct(neighbor.features) }
+  }
+
   file = json.decode_strict<StreetFile>(source) catch e { fail Mistake { message: "{e}" } }
   check_unique("neighbors", file.neighbors.map(neighbor => neighbor.name))
   check_unique("cars", file.cars.map(car => car.name))

@@ -1,4 +1,6 @@
+import random
 import unicode
+import ./samples
 
 const example: [u8] = embed "../examples/street.json"
 
@@ -182,6 +184,64 @@ test "names have to be told apart, and have to match" {
     == `"standard" is for the car "van", which isn't listed`
   expect mistake_after(`"tow bar", "price"`, `"Tow bar", "price"`)
     == `"tow bar" is also spelled "Tow bar", so choose one spelling`
+}
+
+// What's wrong with these neighbors' needs, found by comparing every entry with those before it.
+fn first_repeated_need(neighbors: [Neighbor]) -> Text? {
+  for neighbor in neighbors {
+    for at, feature in neighbor.features {
+      if neighbor.features[..at].has(feature) {
+        return "{neighbor.name} needs \"{feature}\" twice, so list it once, "
+          + "or give the second one a name of its own"
+      }
+    }
+  }
+
+  none
+}
+
+test "a file is refused for its first repeated need, but not for a shared need or a car's repeat" {
+  var rng = random.new(1), refused = 0
+  features: List<Name> = ["tow bar", "roof rack", "child seat", "dog guard"]
+  for seed in 0..300 {
+    Street { neighbors, catalog, .. } = samples.busy_street(seed)
+    cars = catalog.cars.map(car => Car { ..car, features: car.features + car.features })
+    var input = Street { neighbors, catalog: Catalog(cars, catalog.add_ons, catalog.bands) }
+    for edit neighbor in input.neighbors {
+      neighbor.features = List.filled_by(rng.below(5), _ => features[rng.below(4)])
+    }
+
+    if first_repeated_need(input.neighbors) is some(expected) {
+      expect parse(samples.file_for(input)) fails Mistake { message } and message == expected
+      refused += 1
+    } else {
+      expect parse(samples.file_for(input)).neighbors == input.neighbors
+    }
+  }
+
+  expect 50 <= refused <= 250
+}
+
+test "a repeated need is quoted as usual, and any other mistake comes before it" {
+  repeating = example.replace(`"seats": 7 }`, `"features": ["ski\u00a0rack", "ski\u00a0rack"] }`)
+  expect parse(repeating) fails Mistake { message }
+    and message.starts_with(`Ann needs "ski<U+00A0>rack" twice`)
+
+  receipt = `{"name": "fuel", "amount": 1, "paid_by": "Eve", "split": "miles"}`
+  transfer = `{"from": "Dev", "to": "Dev", "amount": 1}`
+  (from, to) = each(
+    ("9000", "-1"),
+    ("Dev", "Cleo"),
+    ("estate", "minivan"),
+    (`["minivan"]`, `["van"]`),
+    ("700", `700, "cars": ["van"]`),
+    (`"tow bar", "price"`, `"Tow bar", "price"`),
+    (`"insurance"`, `"receipts": [` + receipt + `], "insurance"`),
+    (`"insurance"`, `"transfers": [` + transfer + `], "insurance"`),
+  )
+
+  expect parse(repeating.replace(from, to)) fails Mistake { message }
+    and message == mistake_after(from, to)
 }
 
 fn street_of(people: Int) -> Text {
