@@ -49,6 +49,9 @@
 - The file is refused if it has an unknown field, two neighbors or two cars with the same name, an add-on
   or band for a car that isn't listed, a feature that's spelled two ways, or a name that looks blank or has
   control characters.
+- A neighbor's repeated need is only reported if the file has no other mistake. The message names the first
+  such neighbor, and their first entry that repeats an earlier one. It comes before any package is looked for,
+  so also before the refusals for no package or a negative final bill.
 - Two names are the same if they only differ in case, in the kind or number of spaces between words, or in
   characters that can't be seen. For features, spaces and dashes don't count at all, so "Tow bar",
   "tow-bar" and "towbar" are three spellings of one feature. A look-alike letter from another alphabet

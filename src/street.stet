@@ -79,6 +79,10 @@ pub fn parse(source: [u8]) -> Street {
 
   receipts = ledger.read_receipts(file.receipts, file.neighbors)
   transfers = ledger.read_transfers(file.transfers, file.neighbors)
+
+  // This stays last, since any other mistake is to be reported first.
+  for neighbor in file.neighbors { check_needs_are_distinct(neighbor) }
+
   Street {
     neighbors: file.neighbors,
     catalog: Catalog(file.cars, file.add_ons, file.insurance),
@@ -114,6 +118,18 @@ fn check_spelling(features: [Name]) {
       fail Mistake {
         message: "{quoted(first)} is also spelled {quoted(feature)}, so choose one spelling",
       }
+    }
+  }
+}
+
+fn check_needs_are_distinct(neighbor: Neighbor) {
+  claim succeeds == are_distinct(neighbor.features)
+
+  var seen = Set<Name>()
+  for feature in neighbor.features {
+    if not seen.add(feature) {
+      advice = "list it once, or give the second one a name of its own"
+      fail Mistake { message: "{neighbor.name} needs {quoted(feature)} twice, so {advice}" }
     }
   }
 }
