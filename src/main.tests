@@ -508,6 +508,35 @@ test "a reading of 0 or as planned was given, but one that's null wasn't" with s
     """)
 }
 
+test "the settlement names its own package, which may not be the planned one" with scenarios {
+  old_van = `{"name": "old van", "seats": 7, "price": 1800, "per_mile": 0.4}`
+  input = year_with(`"miles": 3000`, `"miles": 7000`)
+    .replace(`"miles": 4000, "driven": 6000`, `"miles": 1000, "driven": 1000`)
+    .replace(`"per_mile": 0.2 }`, `"per_mile": 0.2 }, ` + old_van)
+
+  with_tool(() => {
+    expect run_command("", input: input).stdout.lines()[1].starts_with("  Car        minivan")
+  })
+
+  expect_settled(input, """
+    SETTLING UP
+      Receipts come to 5,560.00, of which 5,100.00 is for the package.
+      At the miles driven, the cheapest package costs 3,400.00:
+        old van 1,800.00 + standard insurance 400.00 + 3,000 miles 1,200.00
+
+      Neighbor  Miles planned  Miles driven
+      Ann               7,000         2,000
+      Ben               1,000         1,000
+
+      Neighbor   Package  By miles  Equally  Final bill      Paid    Owes
+      Ann       3,075.00    266.67     0.00    3,341.67  3,260.00   81.67
+      Ben       2,025.00    133.33    60.00    2,218.33  2,300.00  -81.67
+
+    WHO PAYS WHOM
+      Ann pays Ben 81.67
+    """)
+}
+
 test "miles driven that no package suits only matter to --settle" with scenarios {
   with_tool(() => {
     input = year_with("6000", "6001")
