@@ -510,7 +510,8 @@ pub fn Model.settling_sections(self, planned: Street) -> List<Text> {
     lines.push("  That's after refunds of {amount(refunds.sum())}.")
   }
 
-  lines.push("  At the miles driven, the cheapest package costs {amount(@cost(@everyone()))}.")
+  lines.push("  At the miles driven, the cheapest package costs {amount(@cost(@everyone()))}:")
+  lines.push("    {@quote(@everyone()).contents()}")
   lines += [""] + @miles_table(planned)
   lines + [""] + aligned(rows, "lrrrrrr") + [""] + @payments_section(owes)
 }

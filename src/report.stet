@@ -242,6 +242,17 @@ fn unneeded_line(feature: Name, sources: Sources) -> Text {
 }
 
 pub fn write_settlement<E>(street: Street, settled: Settlement, print: fn(Str) fails E) {
+  proved require settlement.is_settlement_of(settled, street)
+
+  // A package is shown that suits everyone at the miles driven, and costs what the shares add up
+  // to.
+  claim if succeeds {
+    any wording.package(shown) returned _ {
+      serves(shown, street.as_driven(), (1 << street.neighbors.size) - 1)
+        and price(shown) == settled.package_cost
+    }
+  }
+
   total = street.receipts.sum(receipt => receipt.amount)
   for_package =
     street.receipts.filter(receipt => receipt.split is :package).sum(receipt => receipt.amount)

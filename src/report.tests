@@ -77,7 +77,7 @@ test "years are settled as the model settles them, with every number of payments
   counts = years.map(lines => lines.count(line => line.contains(" pays ")))
   expect Set.of(counts) == Set.of([0, 1, 2, 3, 4, 5])
   expect years.any(
-    lines => lines[3].ends_with("costs 0.00.") and not lines[2].contains("which 0.00")
+    lines => lines[3].ends_with("costs 0.00:") and not lines[2].contains("which 0.00")
   )
 
   // Some years have every reading, and in others three or more are missing.

@@ -44,6 +44,10 @@ spec fn goes_by(settled: Settlement, shared: Split, driven: Street) -> Bool {
     and settled.package_cost == shared.bills.sum()
 }
 
+pub spec fn is_settlement_of(settled: Settlement, street: Street) -> Bool {
+  any shared: Split { goes_by(settled, shared, street.as_driven()) }
+}
+
 // Everyone drove as planned, and the receipts are all for the package and add up to its cost.
 spec fn went_as_planned(street: Street, planned: Split) -> Bool {
   split.is_split_of(planned, street)
@@ -72,10 +76,7 @@ pub fn settle(street: Street) -> Settlement {
     }
   }
 
-  claim if succeeds {
-    any shared: Split { goes_by(result, shared, street.as_driven()) }
-  }
-
+  claim if succeeds { is_settlement_of(result, street) }
   claim if succeeds {
     result.bills.sum() == street.receipts.sum(receipt => receipt.amount.units)
       and every bill in result.bills { bill >= 0 }
