@@ -25,7 +25,7 @@
 14. A receipt that's refunded in full, to its payer and with the same `split` and `among`, leaves the final
     bills and payments as if neither were listed.
 15. The order of the receipts never changes the report, even if a refund comes first.
-16. The miles that `--settle` shows are those that the final bills go by.
+16. The miles and package that `--settle` shows are those that the final bills go by.
 
 ## Other rules
 - More than 20 neighbors are refused, rather than given estimated shares.

@@ -36,7 +36,8 @@ WHO WOULD PAY LESS ALONE
 
 SETTLING UP
   Receipts come to 5,560.00, of which 5,100.00 is for the package.
-  At the miles driven, the cheapest package costs 5,000.00.
+  At the miles driven, the cheapest package costs 5,000.00:
+    minivan 3,000.00 + standard insurance 400.00 + 8,000 miles 1,600.00
 
   Neighbor  Miles planned  Miles driven
   Ann               3,000         2,000

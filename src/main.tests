@@ -304,7 +304,8 @@ test "a year with every kind of receipt, and transfers both ways" with scenarios
   expect_settled(input, """
     SETTLING UP
       Receipts come to 12,777.32, of which 11,726.06 is for the package.
-      At the miles driven, the cheapest package costs 11,372.58.
+      At the miles driven, the cheapest package costs 11,372.58:
+        minivan 3,900.00 + tow bar 250.00 + new driver insurance 1,600.00 + 16,537 miles 5,622.58
 
       Neighbor  Miles planned  Miles driven
       Ann               3,000         2,140
@@ -351,7 +352,8 @@ test "a free car that nobody drove is settled equally" with scenarios {
   expect_settled(input, """
     SETTLING UP
       Receipts come to 30.00, of which 10.00 is for the package.
-      At the miles driven, the cheapest package costs 0.00.
+      At the miles driven, the cheapest package costs 0.00:
+        gift 0.00 + included insurance 0.00 + 0 miles 0.00
 
       Neighbor  Miles planned  Miles driven
       Ann                   0             0
@@ -397,7 +399,8 @@ test "transfers with no receipts are paid back" with scenarios {
   expect_settled(input, """
     SETTLING UP
       Receipts come to 0.00, of which 0.00 is for the package.
-      At the miles driven, the cheapest package costs 2,200.00.
+      At the miles driven, the cheapest package costs 2,200.00:
+        hatchback 1,800.00 + standard insurance 400.00 + 5,000 miles 0.00
 
       Neighbor  Miles planned  Miles driven
       Ann               1,000         1,000
@@ -433,7 +436,8 @@ test "the package goes by exact shares, and not by rounded bills" with scenarios
   expect_settled(input, """
     SETTLING UP
       Receipts come to 1,010.00, of which 1,010.00 is for the package.
-      At the miles driven, the cheapest package costs 1.01.
+      At the miles driven, the cheapest package costs 1.01:
+        gift 1.00 + token insurance 0.01 + 200 miles 0.00
 
       Neighbor  Miles planned  Miles driven
       Ann                 100           100
@@ -453,7 +457,8 @@ test "a forgotten reading is pointed out, below the miles that are used" with sc
   expect_settled(year_with(`, "driven": 6000`, ""), """
     SETTLING UP
       Receipts come to 5,560.00, of which 5,100.00 is for the package.
-      At the miles driven, the cheapest package costs 4,600.00.
+      At the miles driven, the cheapest package costs 4,600.00:
+        minivan 3,000.00 + standard insurance 400.00 + 6,000 miles 1,200.00
 
       Neighbor  Miles planned  Miles driven
       Ann               3,000         2,000
@@ -486,7 +491,8 @@ test "a reading of 0 or as planned was given, but one that's null wasn't" with s
     SETTLING UP
       Receipts come to 10,400.00, of which 10,500.00 is for the package.
       That's after refunds of 100.00.
-      At the miles driven, the cheapest package costs 10,516.80.
+      At the miles driven, the cheapest package costs 10,516.80:
+        minivan 3,900.00 + tow bar 250.00 + new driver insurance 1,600.00 + 14,020 miles 4,766.80
 
       Neighbor         Miles planned  Miles driven
       Ann                      3,000         3,000
@@ -576,7 +582,8 @@ test "a refund lowers the bills and its receiver's Paid, and gets a line" with s
     SETTLING UP
       Receipts come to 5,460.00, of which 5,100.00 is for the package.
       That's after refunds of 100.00.
-      At the miles driven, the cheapest package costs 5,000.00.
+      At the miles driven, the cheapest package costs 5,000.00:
+        minivan 3,000.00 + standard insurance 400.00 + 8,000 miles 1,600.00
 
       Neighbor  Miles planned  Miles driven
       Ann               3,000         2,000
@@ -600,7 +607,8 @@ test "a refund can come before the receipt that it cancels" with scenarios {
     SETTLING UP
       Receipts come to 5,500.00, of which 5,100.00 is for the package.
       That's after refunds of 60.00.
-      At the miles driven, the cheapest package costs 5,000.00.
+      At the miles driven, the cheapest package costs 5,000.00:
+        minivan 3,000.00 + standard insurance 400.00 + 8,000 miles 1,600.00
 
       Neighbor  Miles planned  Miles driven
       Ann               3,000         2,000
@@ -659,7 +667,8 @@ test "a refund that matches no receipt makes a part negative" with scenarios {
     SETTLING UP
       Receipts come to 2,700.00, of which 2,800.00 is for the package.
       That's after refunds of 100.00.
-      At the miles driven, the cheapest package costs 2,800.00.
+      At the miles driven, the cheapest package costs 2,800.00:
+        hatchback 1,800.00 + standard insurance 300.00 + 7,000 miles 700.00
 
       Neighbor  Miles planned  Miles driven
       Ann               1,000         1,000
@@ -690,7 +699,8 @@ test "the largest refund is counted, and the package's total can be negative" wi
     SETTLING UP
       Receipts come to 849.99, of which -50.01 is for the package.
       That's after refunds of 1,000,000,050.01.
-      At the miles driven, the cheapest package costs 2,800.00.
+      At the miles driven, the cheapest package costs 2,800.00:
+        hatchback 1,800.00 + standard insurance 300.00 + 7,000 miles 700.00
 
       Neighbor  Miles planned  Miles driven
       Ann               1,000         1,000

@@ -253,6 +253,8 @@ pub fn write_settlement<E>(street: Street, settled: Settlement, print: fn(Str) f
     }
   }
 
+  driven = street.as_driven()
+  package = split.known_package(driven, groups.everyone(driven.neighbors.size))
   total = street.receipts.sum(receipt => receipt.amount)
   for_package =
     street.receipts.filter(receipt => receipt.split is :package).sum(receipt => receipt.amount)
@@ -261,7 +263,8 @@ pub fn write_settlement<E>(street: Street, settled: Settlement, print: fn(Str) f
   print("SETTLING UP")
   print("  Receipts come to {money(total)}, of which {money(for_package)} is for the package.")
   if refunded > 0 { print("  That's after refunds of {money(refunded)}.") }
-  print("  At the miles driven, the cheapest package costs {cents(settled.package_cost)}.")
+  print("  At the miles driven, the cheapest package costs {cents(settled.package_cost)}:")
+  print("    {wording.package(package)}")
   print("")
   write_miles(street, print)
   print("")

@@ -40,7 +40,8 @@ sed -n '/^SETTLING UP/,$p' report | awk '{ $1 = $1; print }' > settled
 diff - settled <<END
 SETTLING UP
 Receipts come to 99,999,999,947,996.85, of which 33,333,999,982,665.57 is for the package.
-At the miles driven, the cheapest package costs 199,999,529,999,999.99.
+At the miles driven, the cheapest package costs 199,999,529,999,999.99:
+car 1,000,000,000.00 + costly insurance 999,999,999.99 + 199,997,530 miles 199,997,530,000,000.00
 
 Neighbor Miles planned Miles driven
 N0 10,000,000 10,000,000
