@@ -244,13 +244,14 @@ fn unneeded_line(feature: Name, sources: Sources) -> Text {
 pub fn write_settlement<E>(street: Street, settled: Settlement, print: fn(Str) fails E) {
   proved require settlement.is_settlement_of(settled, street)
 
-  // A package is shown that suits everyone at the miles driven, and costs what the shares add up
-  // to.
+  // The package that's shown suits everyone at the miles driven, and costs what the shares come to.
+  claim before wording.package(shown) {
+    serves(shown, street.as_driven(), (1 << street.neighbors.size) - 1)
+      and price(shown) == settled.package_cost
+  }
+
   claim if succeeds {
-    any wording.package(shown) returned _ {
-      serves(shown, street.as_driven(), (1 << street.neighbors.size) - 1)
-        and price(shown) == settled.package_cost
-    }
+    wording.package returned _ and write_table(miles_rows(street), _, _) returned _
   }
 
   driven = street.as_driven()
@@ -284,7 +285,17 @@ fn write_miles<E>(street: Street, print: fn(Str) fails E) {
   }
 }
 
+// Below the heading, each neighbor has a row that ends with the miles that the final bills go by.
 fn miles_rows(street: Street) -> List<List<Text>> {
+  claim result.size == street.neighbors.size + 1
+  claim every person, planned in street.neighbors {
+    row = result[person + 1]
+    row.size == 3
+      and row[0] == planned.name
+      and row[1] == planned.miles.with_commas()
+      and row[2] == street.as_driven().neighbors[person].miles.with_commas()
+  }
+
   driven = street.as_driven().neighbors
   var rows: List<List<Text>> = [["Neighbor", "Miles planned", "Miles driven"]]
   for person, planned in street.neighbors {
