@@ -543,18 +543,42 @@ test "the settlement names its own package, which may not be the planned one" wi
     """)
 }
 
+fn refusal_as_driven(needs: Str, total: Str) -> CommandResult {
+  advice = "Add an insurance band that covers everyone for the {total} driven, and run this again."
+  refusal(1, "at the miles driven, no package meets the needs of {needs}\n{advice}")
+}
+
 test "miles driven that no package suits only matter to --settle" with scenarios {
   with_tool(() => {
     input = year_with("6000", "6001")
-    message = "at the miles driven, no package meets the needs of Ann and Ben: 8,001 miles, 7 seats"
-    expect run_command("--settle", input: input) == refusal(1, message)
+    refused = refusal_as_driven("Ann and Ben: 8,001 miles, 7 seats", "8,001 miles")
+    expect run_command("--settle", input: input) == refused
 
     (planned, _) = year_report.cut_bytes("\nSETTLING UP")
     expect run_command("", input: input) == CommandResult { stdout: planned.utf8_lossy() }
 
-    stderr = "fair-shares: {message}\n" + nobody_needs([`"sunroof": built into minivan`])
+    stderr = refused.stderr + nobody_needs([`"sunroof": built into minivan`])
     expect run_command("--settle", input: input.replace("0.2", `0.2, "features": ["sunroof"]`))
       == CommandResult { exit_code: 1, stderr }
+  })
+}
+
+test "the band to add is for everyone's miles, even if fewer are blamed" with scenarios {
+  with_tool(() => {
+    expect run_command("--settle", input: year_with("6000", "8001"))
+      == refusal_as_driven("Ben: 8,001 miles", "10,001 miles")
+  })
+}
+
+test "the band to add can be for a single mile" with scenarios {
+  input = file_of([
+    ("neighbors", [`{"name": "Ann", "miles": 0, "driven": 1}`]),
+    ("cars", [`{"name": "gift", "seats": 5, "price": 0}`]),
+    ("insurance", [`{"name": "parked", "price": 0, "max_miles": 0}`]),
+  ])
+
+  with_tool(() => {
+    expect run_command("--settle", input: input) == refusal_as_driven("Ann: 1 mile", "1 mile")
   })
 }
 
