@@ -2,7 +2,7 @@
 import random
 import tasks
 import server/scenarios { CommandResult, run_command, start_command }
-import ./catalog { AddOn, Car, Catalog }
+import ./catalog { AddOn, Band, Car, Catalog }
 import ./ledger { Receipt }
 import ./model { Model }
 import ./samples
@@ -778,8 +778,7 @@ fn expect_the_models_settlement(input: Street) -> Text {
   planned = Model(input)
   driven = planned.at_miles_driven()
   answer = run_command("--settle --subgroups", input: samples.file_for(input))
-  why_not = planned.refusal() else driven.refusal().map(why => "at the miles driven, {why}")
-  if why_not is some(message) {
+  if (planned.refusal() else driven.refusal_as_driven()) is some(message) {
     expect answer == refusal(1, ([message] + planned.unneeded_section()).join("\n"))
   } else if driven.refusal_of_refunds() is some(message) {
     expect answer == refusal(2, message)
@@ -816,6 +815,31 @@ test "a drawn year's file with refunds gets the model's answer too" with scenari
 
 fn run_settle(input: Street) -> CommandResult {
   run_command("--settle", input: samples.file_for(input))
+}
+
+// Adds a band for any driver, up to the miles that the message asks for.
+fn following_advice(input: Street, message: Str) -> Street {
+  (_, some(rest)) = message.cut_text("covers everyone for the ") else panic("there's advice")
+  (number, _) = rest.cut(' ')
+  max_miles = number.replace(",", "").to_int() else panic("it gives the miles")
+  added = Band { name: "added", price: 1, max_risk: 2, max_miles }
+  Catalog { cars, add_ons, bands, .. } = input.catalog
+  Street { ..input, catalog: Catalog(cars, add_ons, bands + [added]) }
+}
+
+test "a year that's refused for its miles is settled once the advice is followed" with scenarios {
+  with_tool(() => {
+    var stuck = 0
+    for seed in 0..300 {
+      input = samples.with_a_year(samples.busy_street(seed), seed)
+      message = run_settle(input).stderr
+      if not message.contains("at the miles driven") { continue }
+      stuck += 1
+      expect run_settle(following_advice(input, message)).exit_code == 0
+    }
+
+    expect stuck >= 10
+  })
 }
 
 fn without_refunds_line(answer: CommandResult) -> CommandResult {

@@ -450,6 +450,14 @@ fn Model.final_bills(self) -> List<Int> {
   in_cents(exact, @street.receipts.sum(receipt => receipt.amount.units))
 }
 
+// Why no package suits, and what to do, from the model at the miles driven.
+pub fn Model.refusal_as_driven(self) -> Text? {
+  why = try @refusal()
+  total = distance(@street.neighbors.sum(neighbor => neighbor.miles))
+  "at the miles driven, {why}\n"
+    + "Add an insurance band that covers everyone for the {total} driven, and run this again."
+}
+
 // Why the refunds can't be counted, if they can't, from the model at the miles driven.
 pub fn Model.refusal_of_refunds(self) -> Text? {
   for person, bill in @final_bills() {
