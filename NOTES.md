@@ -62,7 +62,8 @@
 - A feature is on offer even if its car suits nobody, or its add-on fits no car.
 - The section on those features follows the subgroups that would pay less alone, and comes before what
   `--settle` and `--subgroups` add. If no package suits everyone, at the miles planned or driven, it follows
-  that message on standard error. A file that's refused gets no such section.
+  that message on standard error, and any advice to add a band. A file that's refused gets no such section.
+- Only the refusal at the miles driven advises adding a band. For a total of one, it says "the 1 mile driven".
 - A receipt or a transfer that's refused is named by its place in its list, counting from 0, since names may
   repeat. A receipt's name can't look blank or have control characters, like any other.
 - The order of the names in `among` doesn't matter: a tie for a leftover cent goes by the list of neighbors.

@@ -62,12 +62,23 @@ fn report_error(exit_code: u8, message: Str) -> u8 {
 }
 
 // A slip in a feature's name may be the cause, so the message is followed by those nobody needs.
-fn report_no_package(street: Street, failure: NoPackage, prefix: Str = "") -> u8 {
+fn report_no_package(street: Street, message: Str, advice: Str? = none) -> u8 {
   claim result == 1
 
-  exit_code = report_error(1, prefix + no_package_message(street, failure))
+  exit_code = report_error(1, message)
+  if advice is some(line) { io.print_error(line) }
   for line in report.unneeded_section(street) { io.print_error(line) }
   exit_code
+}
+
+// The planned miles have a package, so all that's missing is a band with enough miles.
+fn report_no_package_as_driven(driven: Street, failure: NoPackage) -> u8 {
+  total = wording.miles(driven.neighbors.sum(neighbor => neighbor.miles))
+  report_no_package(
+    driven,
+    "at the miles driven, {no_package_message(driven, failure)}",
+    advice: "Add an insurance band that covers everyone for the {total} driven, and run this again.",
+  )
 }
 
 fn main() -> u8 {
@@ -81,9 +92,8 @@ fn main() -> u8 {
 
   print_report(input, options) catch e {
     return match e {
-      NoPackage(failure) => report_no_package(input, failure)
-      NoPackageAsDriven { cause } =>
-        report_no_package(input.as_driven(), cause, "at the miles driven, ")
+      NoPackage(failure) => report_no_package(input, no_package_message(input, failure))
+      NoPackageAsDriven { cause } => report_no_package_as_driven(input.as_driven(), cause)
       NegativeBill(failure) => report_error(2, negative_bill_message(input, failure))
       io.Error(failure) => report_error(3, "the output is incomplete: {failure}")
     }
