@@ -897,6 +897,18 @@ test "a wrong receipt is refused with or without --settle" with scenarios {
   })
 }
 
+test "a name that only seems to be listed is refused with the one that is" with scenarios {
+  with_tool(() => {
+    place = `"receipts[0].paid_by" ("lease and insurance"): `
+    expect run_command("--settle", input: year_with(`"name": "Ann"`, `"name": "Ann "`))
+      == refusal(2, place + `"Ann" isn't a neighbor's name. Did you mean "Ann "?`)
+
+    unlisted = `"tow bar" is for the car "minivan", which isn't listed`
+    expect run_command("", input: example_with(`"name": "minivan"`, `"name": "minivan\u200b"`))
+      == refusal(2, unlisted + `. Did you mean "minivan<U+200B>"?`)
+  })
+}
+
 test "input that's missing or wrong exits with 2" with scenarios {
   with_tool(() => {
     expect run_command("x") == refusal(2, `"x": no such file or folder`)
