@@ -167,6 +167,54 @@ test "no retyping of a neighbor's or a car's name is taken for another name" {
   }
 }
 
+// A file that has the first name for a neighbor and a car, and the second where `field` names one.
+fn file_naming(listed: Str, wanted: Str, field: Str) -> Text {
+  var file = """
+    \{
+      "neighbors": [\{"name": "Ann", "miles": 1}, \{"name": LISTED, "miles": 1}],
+      "cars": [\{"name": "Ann", "seats": 1, "price": 1}, \{"name": LISTED, "seats": 1, "price": 1}],
+      "add_ons": [\{"name": "rack", "price": 1, "cars": ["Ann", FITS]}],
+      "insurance": [\{"name": "basic", "price": 1, "cars": [INSURES]}],
+      "receipts": [\{"name": "a", "amount": 1, "paid_by": PAYER, "split": "equal", "among": [AMONG]}],
+      "transfers": [\{"from": FROM, "to": "Ann", "amount": 1}, \{"from": "Ann", "to": TO, "amount": 1}]
+    }
+    """
+
+  for slot in ["LISTED", "FITS", "INSURES", "PAYER", "AMONG", "FROM", "TO"] {
+    file = file.replace(slot, json.quote(if slot == field { wanted } else { listed }))
+  }
+
+  file
+}
+
+test "wherever a name is looked up, a retyping on either side is refused with the listed name" {
+  field = each("FITS", "INSURES", "PAYER", "AMONG", "FROM", "TO")
+  plain = "Zoé Two"
+  for typed in retypings("Zoé", "Two") {
+    for (listed, wanted) in [(plain, typed[..]), (typed[..], plain)] {
+      expect parse(file_naming(listed, wanted, field)) fails Mistake { message }
+        and message.contains(quoted(wanted))
+        and message.ends_with(". Did you mean {quoted(listed)}?")
+    }
+  }
+}
+
+test "a name that a reader can tell from the listed ones is refused with no suggestion" {
+  field = each("FITS", "INSURES", "PAYER", "AMONG", "FROM", "TO")
+  (listed, wanted) = each(("Jo Ann", "Joann"), ("José", "Jose"), ("1-2", "12"), ("Ben", "\u{200b}"))
+  expect parse(file_naming(listed, listed, field)) succeeds
+  expect parse(file_naming(listed, wanted, field)) fails Mistake { message }
+    and (message.ends_with("isn't listed") or message.ends_with("isn't a neighbor's name"))
+}
+
+test "a neighbor's name isn't suggested for a car, nor a car's for a neighbor" {
+  expect mistake_after(`["minivan"]`, `["ann"]`)
+    == `"tow bar" is for the car "ann", which isn't listed`
+  transfer = `"transfers": [{"from": "Estate", "to": "Ann", "amount": 1}], `
+  expect mistake_after(`"insurance"`, transfer + `"insurance"`)
+    == `"transfers[0].from": "Estate" isn't a neighbor's name`
+}
+
 test "names that a reader can tell apart are accepted" {
   (one, other) = each(("Jo Ann", "Joann"), ("José", "Jose"), ("1-2", "12"), ("李明", "李朋"))
   expect parse(example.replace("Ann", one).replace("Ben", other)) succeeds
