@@ -124,6 +124,8 @@ fn TransferEntry.transfer(self, neighbors: Neighbors) -> Transfer {
 }
 
 fn person_named(name: Str, field: Str, neighbors: Neighbors) -> Person {
-  neighbors.find_where(neighbor => neighbor.name[..] == name)
-    else fail BadField { field, problem: "{quoted(name)} isn't a neighbor's name" }
+  neighbors.find_where(neighbor => neighbor.name[..] == name) else {
+    suggestion = spelling.suggestion(name, neighbors.map(neighbor => neighbor.name))
+    fail BadField { field, problem: "{quoted(name)} isn't a neighbor's name{suggestion}" }
+  }
 }

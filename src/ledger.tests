@@ -26,12 +26,12 @@ test "a receipt's name may repeat, but can't be blank" {
 }
 
 test "a name has to be exactly a neighbor's" {
-  (typed, shown) = each(
-    ("Benn", "Benn"),
-    ("ben", "ben"),
-    ("Ben ", "Ben "),
-    ("", ""),
-    ("Ben\u{200b}", "Ben<U+200B>"),
+  (typed, shown, suggestion) = each(
+    ("Benn", "Benn", ""),
+    ("ben", "ben", `. Did you mean "Ben"?`),
+    ("Ben ", "Ben ", `. Did you mean "Ben"?`),
+    ("", "", ""),
+    ("Ben\u{200b}", "Ben<U+200B>", `. Did you mean "Ben"?`),
   )
 
   (before, place) = each(
@@ -40,7 +40,7 @@ test "a name has to be exactly a neighbor's" {
     (`"from": `, `"transfers[0].from"`),
   )
 
-  problem = "\"{shown}\" isn't a neighbor's name"
+  problem = "\"{shown}\" isn't a neighbor's name{suggestion}"
   expect mistake_after(before + `"Ben"`, before + json.quote(typed)) == "{place}: {problem}"
   expect mistake_after(`"to": "Ann"`, `"to": ` + json.quote(typed))
     == "\"transfers[0].to\": {problem}"

@@ -104,7 +104,8 @@ fn check_cars_are_listed(item: Str, wanted: List<Text>?, cars: [Car]) {
   names = wanted else return
   for name in names {
     if not cars.any(car => car.name == name) {
-      fail Mistake { message: "{quoted(item)} is for the car {quoted(name)}, which isn't listed" }
+      problem = "{quoted(item)} is for the car {quoted(name)}, which isn't listed"
+      fail Mistake { message: problem + spelling.suggestion(name, cars.map(car => car.name)) }
     }
   }
 }

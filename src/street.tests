@@ -227,7 +227,7 @@ test "names have to be told apart, and have to match" {
   expect mistake_after(`["minivan"]`, `["van"]`)
     == `"tow bar" is for the car "van", which isn't listed`
   expect mistake_after(`["minivan"]`, `["minivan", "Estate"]`)
-    == `"tow bar" is for the car "Estate", which isn't listed`
+    == `"tow bar" is for the car "Estate", which isn't listed. Did you mean "estate"?`
   expect mistake_after("700", `700, "cars": ["van"]`)
     == `"standard" is for the car "van", which isn't listed`
   expect mistake_after(`"tow bar", "price"`, `"Tow bar", "price"`)
