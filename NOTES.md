@@ -1,9 +1,7 @@
 # Notes
 
 ## Open questions
-- Should refunds be able to take a final bill below zero? The ticket on refunds lets a bill's three parts be
-  negative, but doesn't lift rules 7 and 10, by which the bill itself can't be. So `--settle` refuses such a
-  year, as when a fine that was Ben's alone comes back, and is more than all the rest of his year.
+None.
 
 ## Rules that must always hold
 1. The bills add up to the real cost of our package, to the cent.
@@ -68,7 +66,7 @@
   repeat. A receipt's name can't look blank or have control characters, like any other.
 - The order of the names in `among` doesn't matter: a tie for a leftover cent goes by the list of neighbors.
   Among a final bill's three parts, it goes to the one furthest left.
-- If refunds would leave a final bill below zero, `--settle` prints no report and exits with 2. It names the
-  first-listed such neighbor and that bill. It goes by the rounded bill, so one that rounds to 0.00 is allowed.
+- Refunds may not take a final bill below zero. If they would, `--settle` names the first-listed such neighbor
+  and that bill. It goes by the rounded bill, so one that rounds to 0.00 is allowed.
 - A `driven` or an `among` that's `null` is taken to be left out.
 - Amounts are printed with no currency sign.

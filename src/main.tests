@@ -647,6 +647,31 @@ test "a refund can come before the receipt that it cancels" with scenarios {
     """)
 }
 
+test "a late refund is settled in its own year, with the payments made as transfers"
+    with scenarios {
+  refund = `{"name": "premium returned", "amount": -120, "paid_by": "Ann", "split": "package"}`
+  payment = `{"from": "Ben", "to": "Ann", "amount": 100}`
+  input = year_ending_with(refund).replace(`"amount": 200 }`, `"amount": 200 }, ` + payment)
+  expect_settled(input, """
+    SETTLING UP
+      Receipts come to 5,440.00, of which 4,980.00 is for the package.
+      That's after refunds of 120.00.
+      At the miles driven, the cheapest package costs 5,000.00:
+        minivan 3,000.00 + standard insurance 400.00 + 8,000 miles 1,600.00
+
+      Neighbor  Miles planned  Miles driven
+      Ann               3,000         2,000
+      Ben               4,000         6,000
+
+      Neighbor   Package  By miles  Equally  Final bill      Paid    Owes
+      Ann       2,988.00    100.00     0.00    3,088.00  3,040.00   48.00
+      Ben       1,992.00    300.00    60.00    2,352.00  2,400.00  -48.00
+
+    WHO PAYS WHOM
+      Ann pays Ben 48.00
+    """)
+}
+
 test "a receipt for 0 isn't a refund" with scenarios {
   with_tool(() => {
     for zero in ["0", "-0", "-0.00"] {
