@@ -53,8 +53,8 @@ None.
 - Two names are the same if they only differ in case, in the kind or number of spaces between words, or in
   characters that can't be seen. For features, spaces and dashes don't count at all, so "Tow bar",
   "tow-bar" and "towbar" are three spellings of one feature. A look-alike letter from another alphabet
-  makes a different name.
-- A message about a name gives the code of any character that's hard to spot, as in "tow<U+00A0>bar".
+  makes a different name, and so does Turkish "ı" for "I".
+- A message that quotes a name gives the code of any character that's hard to spot, as in "tow<U+00A0>bar".
 - Features that nobody needs are quoted in the same way. They come in order of first mention, reading the
   cars and then the add-ons, and each line names each car that has the feature once, in the file's order.
 - A feature is on offer even if its car suits nobody, or its add-on fits no car.
