@@ -1,14 +1,7 @@
-const year: [u8] = embed "../examples/year.json"
-
-// Returns what's wrong with the example after one edit.
-fn mistake_after(from: Str, to: Str) -> Text {
-  expect year.contains(from)
-  _ = street.parse(year.replace(from, to)) catch mistake { return mistake.message }
-  "nothing"
-}
+import ./inputs { year }
 
 test "the example's miles driven, receipts and transfers are read" {
-  input = street.parse(year)
+  input = year.street()
   expect input.neighbors.map(neighbor => neighbor.driven) == [2000, 6000]
   expect input.receipts == [
     Receipt { amount: 3400, paid_by: 0, split: :package, among: 0b11 },
@@ -21,8 +14,8 @@ test "the example's miles driven, receipts and transfers are read" {
 }
 
 test "a receipt's name may repeat, but can't be blank" {
-  expect mistake_after("tires", "fuel") == "nothing"
-  expect mistake_after("tires", " ") == `"receipts[2].name": must be a name on one line`
+  expect year.mistake_after("tires", "fuel") == "nothing"
+  expect year.mistake_after("tires", " ") == `"receipts[2].name": must be a name on one line`
 }
 
 test "a name has to be exactly a neighbor's" {
@@ -41,28 +34,28 @@ test "a name has to be exactly a neighbor's" {
   )
 
   problem = "\"{shown}\" isn't a neighbor's name{suggestion}"
-  expect mistake_after(before + `"Ben"`, before + json.quote(typed)) == "{place}: {problem}"
-  expect mistake_after(`"to": "Ann"`, `"to": ` + json.quote(typed))
+  expect year.mistake_after(before + `"Ben"`, before + json.quote(typed)) == "{place}: {problem}"
+  expect year.mistake_after(`"to": "Ann"`, `"to": ` + json.quote(typed))
     == "\"transfers[0].to\": {problem}"
 }
 
 test "any other split is refused" {
   split = each(`"mileage"`, `"Miles"`, `""`)
-  expect mistake_after(`"split": "miles"`, `"split": ` + split)
+  expect year.mistake_after(`"split": "miles"`, `"split": ` + split)
     == `"receipts[2].split" ("tires"): ` + split + ` isn't "package", "miles" or "equal"`
 }
 
 test "among can't be empty, repeat a name, or be on a receipt that isn't equal" {
   place = `"receipts[3].among" ("parking fine"): `
-  expect mistake_after(`["Ben"]`, `["Ben", "Ann"]`) == "nothing"
-  expect mistake_after(`["Ben"]`, "[]") == place + "can't be empty"
-  expect mistake_after(`["Ben"]`, `["Ben", "Ann", "Ben"]`) == place + `repeats "Ben"`
-  expect mistake_after(`"equal"`, each(`"package"`, `"miles"`))
+  expect year.mistake_after(`["Ben"]`, `["Ben", "Ann"]`) == "nothing"
+  expect year.mistake_after(`["Ben"]`, "[]") == place + "can't be empty"
+  expect year.mistake_after(`["Ben"]`, `["Ben", "Ann", "Ben"]`) == place + `repeats "Ben"`
+  expect year.mistake_after(`"equal"`, each(`"package"`, `"miles"`))
     == place + `is only for a receipt whose split is "equal"`
 }
 
 test "a transfer to oneself is refused" {
-  expect mistake_after(`"to": "Ann"`, `"to": "Ben"`)
+  expect year.mistake_after(`"to": "Ann"`, `"to": "Ben"`)
     == `"transfers[0].to": "Ben" can't transfer money to themselves`
 }
 
@@ -77,39 +70,39 @@ test "every field but among is needed" {
     (`, "amount": 200`, "transfers[0].amount"),
   )
 
-  expect mistake_after(field, "") == "\"{place}\": is needed"
+  expect year.mistake_after(field, "") == "\"{place}\": is needed"
 }
 
 test "a receipt's amount can be as far below zero as above" {
   (amount, place) = (`"amount": 1700`, "receipts[1]")
   signed = `"amount": ` + each("", "-")
   for allowed in ["0", "0.01", "1000000000"] {
-    expect mistake_after(amount, signed + allowed) == "nothing"
+    expect year.mistake_after(amount, signed + allowed) == "nothing"
   }
 
-  expect mistake_after(amount, signed + "1000000000.01")
+  expect year.mistake_after(amount, signed + "1000000000.01")
     == "\"{place}.amount\": must be -1000000000 to 1000000000"
-  expect mistake_after(amount, signed + "0.001")
+  expect year.mistake_after(amount, signed + "0.001")
     == "\"{place}.amount\": must have at most 2 digits after the point"
 }
 
 test "a transfer's amount has the limits of prices" {
   (amount, place) = (`"amount": 200`, "transfers[0]")
   for allowed in ["0", "0.01", "1000000000"] {
-    expect mistake_after(amount, `"amount": ` + allowed) == "nothing"
+    expect year.mistake_after(amount, `"amount": ` + allowed) == "nothing"
   }
 
   for refused in ["-0.01", "1000000000.01"] {
-    expect mistake_after(amount, `"amount": ` + refused)
+    expect year.mistake_after(amount, `"amount": ` + refused)
       == "\"{place}.amount\": must be 0 to 1000000000"
   }
 
-  expect mistake_after(amount, `"amount": 0.001`)
+  expect year.mistake_after(amount, `"amount": 0.001`)
     == "\"{place}.amount\": must have at most 2 digits after the point"
 }
 
 test "driven has the limits of miles" {
-  expect mistake_after("6000", each("0", "10000000")) == "nothing"
-  expect mistake_after("6000", each("-1", "10000001"))
+  expect year.mistake_after("6000", each("0", "10000000")) == "nothing"
+  expect year.mistake_after("6000", each("-1", "10000001"))
     == `"neighbors[1].driven": must be 0 to 10000000`
 }

@@ -3,18 +3,16 @@ import random
 import tasks
 import server/scenarios { CommandResult, run_command, start_command }
 import ./catalog { AddOn, Band, Car, Catalog }
+import ./inputs { Input, example, example_report, example_with_built_in, year, year_report }
 import ./ledger { Receipt }
 import ./model { Model }
 import ./samples
 
-const example: [u8] = embed "../examples/street.json"
-const example_report: [u8] = embed "../examples/street.txt"
-
 fn with_tool(scene: fn()) {
-  scenarios.run(main, autostart: false, files: [("street.json", example.utf8_lossy())], scene)
+  scenarios.run(main, autostart: false, files: [("street.json", example.text)], scene)
 }
 
-fn example_with(from: Str, to: Str) -> Text { example.utf8_lossy().replace(from, to) }
+fn run(command: Str, input: Input) -> CommandResult { run_command(command, input: input.text) }
 
 fn refusal(exit_code: u8, message: Str) -> CommandResult {
   CommandResult { exit_code, stderr: "fair-shares: {message}\n" }
@@ -22,16 +20,16 @@ fn refusal(exit_code: u8, message: Str) -> CommandResult {
 
 test "the example's report, from a file or from standard input" with scenarios {
   with_tool(() => {
-    expected = CommandResult { stdout: example_report.utf8_lossy() }
+    expected = CommandResult { stdout: example_report }
     expect run_command("street.json") == expected
-    expect run_command("", input: example.utf8_lossy()) == expected
+    expect run("", example) == expected
   })
 }
 
 test "--subgroups adds every subgroup's package, the smallest groups first" with scenarios {
   with_tool(() => {
     output = run_command("--subgroups street.json").stdout
-    added = output.strip_prefix(example_report.utf8_lossy()) else panic("the report comes first")
+    added = output.strip_prefix(example_report) else panic("the report comes first")
     lines = added.lines()
     expect lines.size == 2 + 2 * 15
     expect lines[8] == "  Dev would pay 3,580.00:"
@@ -43,7 +41,7 @@ test "--subgroups adds every subgroup's package, the smallest groups first" with
 // Returns the exit code.
 fn expect_the_models_answer(input: Street) -> Int {
   expected = Model(input)
-  answer = run_command("--subgroups", input: samples.file_for(input))
+  answer = run("--subgroups", samples.file_for(input))
   if expected.refusal() is some(message) {
     expect answer == refusal(1, ([message] + expected.unneeded_section()).join("\n"))
   } else {
@@ -61,31 +59,22 @@ test "a drawn street's file gets the model's report, or its refusal" with scenar
   })
 }
 
-// Four neighbors with identical needs, any two of whom could be insured for five cents.
-fn four_alike(price_for_all: Str) -> Text {
-  neighbors = ["A", "B", "C", "D"].map(name => `{"miles": 1, "name": "` + name + `"}`).join(",")
-  pair = `{"name": "pair", "price": 0.05, "max_miles": 2}`
-  all = `{"name": "all", "price": ` + price_for_all + "}"
-  car = `{"name": "car", "seats": 4, "price": 0}`
-  `{` + "\"neighbors\": [{neighbors}], \"cars\": [{car}], \"insurance\": [{pair}, {all}]" + `}`
-}
-
-fn who_would_pay_less(input: Str) -> List<Text> {
-  output = run_command("", input: input).stdout
+fn who_would_pay_less(input: Input) -> List<Text> {
+  output = run("", input).stdout
   (_, section) = output.cut_text("WHO WOULD PAY LESS ALONE\n")
   (section else panic("the report has that section")).lines().map(line => "{line.trim()}")
 }
 
 test "the report says so when nobody would pay less alone" with scenarios {
   with_tool(() => {
-    expect who_would_pay_less(four_alike("0.08"))
+    expect who_would_pay_less(inputs.four_alike("0.08"))
       == ["Nobody. No subgroup has a package that costs less than its bills."]
   })
 }
 
 test "a saving that only comes from leftover cents is marked" with scenarios {
   with_tool(() => {
-    expect who_would_pay_less(four_alike("0.10")) == [
+    expect who_would_pay_less(inputs.four_alike("0.10")) == [
       "A and B would pay 0.05 instead of 0.06, and save 0.01, only because of leftover cents:",
       "car 0.00 + pair insurance 0.05 + 2 miles 0.00",
     ]
@@ -94,9 +83,9 @@ test "a saving that only comes from leftover cents is marked" with scenarios {
 
 test "needs that no package meets are traced to the neighbors who have them" with scenarios {
   with_tool(() => {
-    expect run_command("", input: example_with(`"risk": 2`, `"risk": 3`))
+    expect run("", example.replacing(`"risk": 2`, `"risk": 3`))
       == refusal(1, "no package meets the needs of Cleo: 1,510 miles, risk level 3")
-    expect run_command("", input: example_with(`["minivan"]`, `["hatchback"]`))
+    expect run("", example.replacing(`["minivan"]`, `["hatchback"]`))
       == refusal(1, "no package meets the needs of Ann and Ben: 5,020 miles, 7 seats, tow bar")
   })
 }
@@ -106,36 +95,27 @@ fn nobody_needs(features: [Str]) -> Text {
     + "  If one of these is meant to meet a need, give both the same name and run this again.\n"
 }
 
-fn example_with_built_in(features: Str) -> Text {
-  example_with(`0.155, "features": ["tow bar"]`, `0.155, "features": ` + features)
-}
-
 test "a slip in a feature is pointed out, after the report for a car without it" with scenarios {
   with_tool(() => {
-    without = run_command("", input: example_with_built_in("[]")).stdout
+    without = run("", example_with_built_in("[]")).stdout
     expect without.contains("Ann        3,017.87") and without.contains("Ben        2,934.67")
     for slip in ["tow bra", "tow bars", "tow_bar", "t\u{43e}w bar"] {
-      expect run_command("", input: example_with_built_in("[\"{slip}\"]")) == CommandResult {
+      expect run("", example_with_built_in("[\"{slip}\"]")) == CommandResult {
         stdout: without + "\n" + nobody_needs(["\"{slip}\": built into estate"]),
       }
     }
   })
 }
 
-// The add-ons come first in this file. The coupe suits nobody, and the rack fits no car.
-const many_extras: [u8] = embed "../examples/extras.json"
-const many_extras_report: [u8] = embed "../examples/extras.txt"
-
 test "each feature that nobody needs has one line, before the list of subgroups" with scenarios {
   with_tool(() => {
-    expect run_command("--subgroups", input: many_extras.utf8_lossy())
-      == CommandResult { stdout: many_extras_report.utf8_lossy() }
+    expect run("--subgroups", inputs.extras) == CommandResult { stdout: inputs.extras_report }
   })
 }
 
 test "a feature that's pointed out has codes for what's hard to spot" with scenarios {
   with_tool(() => {
-    answer = run_command("", input: example_with_built_in(`["t\u043ew bar", "sun\u00a0roof"]`))
+    answer = run("", example_with_built_in(`["t\u043ew bar", "sun\u00a0roof"]`))
     expect answer.stdout.ends_with(nobody_needs([
       "\"t\u{43e}w bar\": built into estate",
       `"sun<U+00A0>roof": built into estate`,
@@ -147,8 +127,8 @@ test "when no package suits everyone, a slip is pointed out below the message" w
   with_tool(() => {
     message = "no package meets the needs of Ann and Ben: 5,020 miles, 7 seats, tow bar"
     stderr = "fair-shares: {message}\n" + nobody_needs([`"towhitch": sold as an add-on`])
-    input = example_with(`"name": "tow bar"`, `"name": "towhitch"`)
-    expect run_command("", input: input) == CommandResult { exit_code: 1, stderr }
+    input = example.replacing(`"name": "tow bar"`, `"name": "towhitch"`)
+    expect run("", input) == CommandResult { exit_code: 1, stderr }
   })
 }
 
@@ -169,8 +149,8 @@ test "a feature that's pointed out changes no package, bill or exit code" with s
   with_tool(() => {
     for seed in 0..60 {
       input = samples.busy_street(seed)
-      was = run_command("--subgroups", input: samples.file_for(input))
-      now = run_command("--subgroups", input: samples.file_for(with_sunroofs(input)))
+      was = run("--subgroups", samples.file_for(input))
+      now = run("--subgroups", samples.file_for(with_sunroofs(input)))
       expect now.exit_code == was.exit_code
       expect without_unneeded_section(now.stdout) == without_unneeded_section(was.stdout)
       expect without_unneeded_section(now.stderr) == without_unneeded_section(was.stderr)
@@ -183,32 +163,24 @@ test "a feature that's pointed out changes no package, bill or exit code" with s
 
 test "a file that's refused has no feature pointed out" with scenarios {
   with_tool(() => {
-    expect run_command("", input: example_with_built_in(`["towbar", "sunroof"]`))
+    expect run("", example_with_built_in(`["towbar", "sunroof"]`))
       == refusal(2, `"tow bar" is also spelled "towbar", so choose one spelling`)
   })
 }
 
-fn example_where_dev_needs(features: Str) -> Text {
-  add_ons = `{"name": "child seat", "price": 120}, {"name": "second child seat", "price": 120},`
-  example_with(`"miles": 9000`, `"miles": 9000, "features": ` + features)
-    .replace(`"add_ons": [`, `"add_ons": [` + add_ons)
-}
-
 test "a need that's listed twice is refused, with or without --settle" with scenarios {
   with_tool(() => {
-    input = example_where_dev_needs(`["child seat", "tow bar", "child seat"]`)
+    input = inputs.example_where_dev_needs(`["child seat", "tow bar", "child seat"]`)
     message =
       `Dev needs "child seat" twice, so list it once, or give the second one a name of its own`
-    for command in ["", "--settle"] {
-      expect run_command(command, input: input) == refusal(2, message)
-    }
+    for command in ["", "--settle"] { expect run(command, input) == refusal(2, message) }
   })
 }
 
 test "a second child seat with a name of its own is bought too" with scenarios {
   with_tool(() => {
-    input = example_where_dev_needs(`["child seat", "tow bar", "second child seat"]`)
-    expect run_command("", input: input).stdout.lines()[..8] == [
+    input = inputs.example_where_dev_needs(`["child seat", "tow bar", "second child seat"]`)
+    expect run("", input).stdout.lines()[..8] == [
       "THE CHEAPEST PACKAGE FOR EVERYONE",
       "  Car        minivan                3,900.00",
       "  Add-on     tow bar                  250.00",
@@ -221,37 +193,25 @@ test "a second child seat with a name of its own is bought too" with scenarios {
   })
 }
 
-const year: [u8] = embed "../examples/year.json"
-const year_report: [u8] = embed "../examples/year.txt"
-
-fn year_with(from: Str, to: Str) -> Text { year.utf8_lossy().replace(from, to) }
-
 test "--settle adds two sections to the worked year's report" with scenarios {
   with_tool(() => {
-    expect run_command("--settle", input: year.utf8_lossy())
-      == CommandResult { stdout: year_report.utf8_lossy() }
+    expect run("--settle", year) == CommandResult { stdout: year_report }
   })
 }
 
-// Each list is its name and its entries.
-fn file_of(lists: [(Str, List<Str>)]) -> Text {
-  `{` + lists.map(((name, entries)) => "\"{name}\": [{entries.join(", ")}]").join(", ") + `}`
-}
-
 // The sections go between the usual report and the list of subgroups, and change neither.
-fn expect_settled(input: Str, sections: Str) {
+fn expect_settled(input: Input, sections: Str) {
   with_tool(() => {
-    usual = run_command("", input: input).stdout
-    subgroups = run_command("--subgroups", input: input).stdout.replace(usual, "")
-    expect run_command("--settle", input: input)
-      == CommandResult { stdout: "{usual}\n{sections}\n" }
-    expect run_command("--subgroups --settle", input: input)
+    usual = run("", input).stdout
+    subgroups = run("--subgroups", input).stdout.replace(usual, "")
+    expect run("--settle", input) == CommandResult { stdout: "{usual}\n{sections}\n" }
+    expect run("--subgroups --settle", input)
       == CommandResult { stdout: "{usual}\n{sections}\n{subgroups}" }
   })
 }
 
 test "a year with every kind of receipt, and transfers both ways" with scenarios {
-  input = file_of([
+  input = Input([
     (
       "neighbors",
       [
@@ -328,7 +288,7 @@ test "a year with every kind of receipt, and transfers both ways" with scenarios
 }
 
 test "a free car that nobody drove is settled equally" with scenarios {
-  input = file_of([
+  input = Input([
     (
       "neighbors",
       [
@@ -373,7 +333,7 @@ test "a free car that nobody drove is settled equally" with scenarios {
 }
 
 test "transfers with no receipts are paid back" with scenarios {
-  input = file_of([
+  input = Input([
     (
       "neighbors",
       [
@@ -425,7 +385,7 @@ test "transfers with no receipts are paid back" with scenarios {
 }
 
 test "the package goes by exact shares, and not by rounded bills" with scenarios {
-  input = file_of([
+  input = Input([
     ("neighbors", [`{"name": "Ann", "miles": 100}`, `{"name": "Ben", "miles": 100}`]),
     ("cars", [`{"name": "gift", "seats": 5, "price": 1}`]),
     ("insurance", [`{"name": "token", "price": 0.01}`]),
@@ -454,7 +414,7 @@ test "the package goes by exact shares, and not by rounded bills" with scenarios
 }
 
 test "a forgotten reading is pointed out, below the miles that are used" with scenarios {
-  expect_settled(year_with(`, "driven": 6000`, ""), """
+  expect_settled(year.replacing(`, "driven": 6000`, ""), """
     SETTLING UP
       Receipts come to 5,560.00, of which 5,100.00 is for the package.
       At the miles driven, the cheapest package costs 4,600.00:
@@ -481,11 +441,11 @@ test "a reading of 0 or as planned was given, but one that's null wasn't" with s
   ]
 
   input = example_with_built_in(`["tow bar", "tow bar"]`)
-    .replace(`"miles": 3000`, `"miles": 3000, "driven": 3000`)
-    .replace(`"miles": 2020`, `"miles": 2020, "driven": null`)
-    .replace(`"Cleo"`, `"Cleopatra Jones", "driven": 0`)
-    .replace(`"miles": 9000`, `"miles": 9000, "features": ["tow bar"]`)
-    .replace(`"insurance"`, "\"receipts\": [{receipts.join(", ")}], \"insurance\"")
+    .replacing(`"miles": 3000`, `"miles": 3000, "driven": 3000`)
+    .replacing(`"miles": 2020`, `"miles": 2020, "driven": null`)
+    .replacing(`"Cleo"`, `"Cleopatra Jones", "driven": 0`)
+    .replacing(`"miles": 9000`, `"miles": 9000, "features": ["tow bar"]`)
+    .replacing(`"insurance"`, "\"receipts\": [{receipts.join(", ")}], \"insurance\"")
 
   expect_settled(input, """
     SETTLING UP
@@ -516,12 +476,13 @@ test "a reading of 0 or as planned was given, but one that's null wasn't" with s
 
 test "the settlement names its own package, which may not be the planned one" with scenarios {
   old_van = `{"name": "old van", "seats": 7, "price": 1800, "per_mile": 0.4}`
-  input = year_with(`"miles": 3000`, `"miles": 7000`)
-    .replace(`"miles": 4000, "driven": 6000`, `"miles": 1000, "driven": 1000`)
-    .replace(`"per_mile": 0.2 }`, `"per_mile": 0.2 }, ` + old_van)
+  input = year
+    .replacing(`"miles": 3000`, `"miles": 7000`)
+    .replacing(`"miles": 4000, "driven": 6000`, `"miles": 1000, "driven": 1000`)
+    .replacing(`"per_mile": 0.2 }`, `"per_mile": 0.2 }, ` + old_van)
 
   with_tool(() => {
-    expect run_command("", input: input).stdout.lines()[1].starts_with("  Car        minivan")
+    expect run("", input).stdout.lines()[1].starts_with("  Car        minivan")
   })
 
   expect_settled(input, """
@@ -550,58 +511,48 @@ fn refusal_as_driven(needs: Str, total: Str) -> CommandResult {
 
 test "miles driven that no package suits only matter to --settle" with scenarios {
   with_tool(() => {
-    input = year_with("6000", "6001")
+    input = year.replacing("6000", "6001")
     refused = refusal_as_driven("Ann and Ben: 8,001 miles, 7 seats", "8,001 miles")
-    expect run_command("--settle", input: input) == refused
+    expect run("--settle", input) == refused
 
-    (planned, _) = year_report.cut_bytes("\nSETTLING UP")
-    expect run_command("", input: input) == CommandResult { stdout: planned.utf8_lossy() }
+    expect run("", input) == CommandResult { stdout: inputs.year_report_as_planned() }
 
     stderr = refused.stderr + nobody_needs([`"sunroof": built into minivan`])
-    expect run_command("--settle", input: input.replace("0.2", `0.2, "features": ["sunroof"]`))
+    expect run("--settle", input.replacing("0.2", `0.2, "features": ["sunroof"]`))
       == CommandResult { exit_code: 1, stderr }
   })
 }
 
 test "the band to add is for everyone's miles, even if fewer are blamed" with scenarios {
   with_tool(() => {
-    expect run_command("--settle", input: year_with("6000", "8001"))
+    expect run("--settle", year.replacing("6000", "8001"))
       == refusal_as_driven("Ben: 8,001 miles", "10,001 miles")
   })
 }
 
 test "the band to add can be for a single mile" with scenarios {
-  input = file_of([
+  input = Input([
     ("neighbors", [`{"name": "Ann", "miles": 0, "driven": 1}`]),
     ("cars", [`{"name": "gift", "seats": 5, "price": 0}`]),
     ("insurance", [`{"name": "parked", "price": 0, "max_miles": 0}`]),
   ])
 
   with_tool(() => {
-    expect run_command("--settle", input: input) == refusal_as_driven("Ann: 1 mile", "1 mile")
+    expect run("--settle", input) == refusal_as_driven("Ann: 1 mile", "1 mile")
   })
 }
 
 test "planned miles that no package suits get the usual answer from --settle" with scenarios {
   with_tool(() => {
     for driven in ["6000", "6001"] {
-      expect run_command("--settle", input: year_with("4000", "5500").replace("6000", driven))
+      expect run("--settle", year.replacing("4000", "5500").replacing("6000", driven))
         == refusal(1, "no package meets the needs of Ann and Ben: 8,500 miles, 7 seats")
     }
   })
 }
 
-fn year_starting_with(receipt: Str) -> Text {
-  year_with(`"receipts": [`, `"receipts": [` + receipt + ",")
-}
-
-fn year_ending_with(receipt: Str) -> Text { year_with(`["Ben"] }`, `["Ben"] },` + receipt) }
-
-const tire_returned =
-  `{"name": "tire returned", "amount": -100, "paid_by": "Ann", "split": "miles"}`
-
 test "a refund lowers the bills and its receiver's Paid, and gets a line" with scenarios {
-  input = year_ending_with(tire_returned)
+  input = inputs.year_with_tire_returned()
   expect_settled(input, """
     SETTLING UP
       Receipts come to 5,460.00, of which 5,100.00 is for the package.
@@ -623,8 +574,9 @@ test "a refund lowers the bills and its receiver's Paid, and gets a line" with s
 }
 
 test "a refund can come before the receipt that it cancels" with scenarios {
-  input = year_starting_with(
-    `{"name": "fine overturned", "amount": -60, "paid_by": "Ann", "split": "equal", "among": ["Ben"]}`
+  input = year.with_first(
+    "receipts",
+    `{"name": "fine overturned", "amount": -60, "paid_by": "Ann", "split": "equal", "among": ["Ben"]}`,
   )
 
   expect_settled(input, """
@@ -651,7 +603,8 @@ test "a late refund is settled in its own year, with the payments made as transf
     with scenarios {
   refund = `{"name": "premium returned", "amount": -120, "paid_by": "Ann", "split": "package"}`
   payment = `{"from": "Ben", "to": "Ann", "amount": 100}`
-  input = year_ending_with(refund).replace(`"amount": 200 }`, `"amount": 200 }, ` + payment)
+  input =
+    year.with_last("receipts", refund).replacing(`"amount": 200 }`, `"amount": 200 }, ` + payment)
   expect_settled(input, """
     SETTLING UP
       Receipts come to 5,440.00, of which 4,980.00 is for the package.
@@ -676,38 +629,21 @@ test "a receipt for 0 isn't a refund" with scenarios {
   with_tool(() => {
     for zero in ["0", "-0", "-0.00"] {
       wash = `{"name": "free wash", "amount": ` + zero + `, "paid_by": "Ben", "split": "equal"}`
-      expect run_command("--settle", input: year_ending_with(wash))
-        == CommandResult { stdout: year_report.utf8_lossy() }
+      expect run("--settle", year.with_last("receipts", wash))
+        == CommandResult { stdout: year_report }
     }
   })
 }
 
 test "without --settle, a refund changes nothing" with scenarios {
   with_tool(() => {
-    (planned, _) = year_report.cut_bytes("\nSETTLING UP")
-    expect run_command("", input: year_ending_with(tire_returned))
-      == CommandResult { stdout: planned.utf8_lossy() }
+    expect run("", inputs.year_with_tire_returned())
+      == CommandResult { stdout: inputs.year_report_as_planned() }
   })
 }
 
-fn hatchback_year(receipts: List<Str>) -> Text {
-  file_of([
-    (
-      "neighbors",
-      [
-        `{"name": "Ann", "miles": 1000}`,
-        `{"name": "Ben", "miles": 2000}`,
-        `{"name": "Cleo", "miles": 3000, "driven": 4000}`,
-      ],
-    ),
-    ("cars", [`{"name": "hatchback", "seats": 5, "price": 1800, "per_mile": 0.1}`]),
-    ("insurance", [`{"name": "standard", "price": 300}`]),
-    ("receipts", receipts),
-  ])
-}
-
 test "a refund that matches no receipt makes a part negative" with scenarios {
-  input = hatchback_year([
+  input = inputs.hatchback_year([
     `{"name": "lease, insurance and fuel", "amount": 2800, "paid_by": "Ann", "split": "package"}`,
     `{"name": "permit rebate", "amount": -100, "paid_by": "Cleo", "split": "equal"}`,
   ])
@@ -737,7 +673,7 @@ test "a refund that matches no receipt makes a part negative" with scenarios {
 }
 
 test "the largest refund is counted, and the package's total can be negative" with scenarios {
-  input = hatchback_year([
+  input = inputs.hatchback_year([
     `{"name": "repair", "amount": 1000000000, "paid_by": "Ben", "split": "equal"}`,
     `{"name": "premium returned", "amount": -50.01, "paid_by": "Ann", "split": "package"}`,
     `{"name": "repair", "amount": 900, "paid_by": "Ben", "split": "equal"}`,
@@ -769,32 +705,31 @@ test "the largest refund is counted, and the package's total can be negative" wi
 }
 
 test "a refund past the limit is refused, and so is a negative transfer" with scenarios {
-  too_large = hatchback_year([
+  too_large = inputs.hatchback_year([
     `{"name": "repair", "amount": 1000000000, "paid_by": "Ben", "split": "equal"}`,
     `{"name": "repair", "amount": 900, "paid_by": "Ben", "split": "equal"}`,
     `{"name": "claim paid", "amount": -1000000000.01, "paid_by": "Cleo", "split": "equal"}`,
   ])
 
-  backward = year_ending_with(tire_returned).replace(`"amount": 200`, `"amount": -200`)
+  backward = inputs.year_with_tire_returned().replacing(`"amount": 200`, `"amount": -200`)
   with_tool(() => {
-    expect run_command("--settle", input: too_large)
+    expect run("--settle", too_large)
       == refusal(2, `"receipts[2].amount": must be -1000000000 to 1000000000`)
-    expect run_command("--settle", input: backward)
-      == refusal(2, `"transfers[0].amount": must be 0 to 1000000000`)
+    expect run("--settle", backward) == refusal(2, `"transfers[0].amount": must be 0 to 1000000000`)
   })
 }
 
 test "a refund that would make a final bill negative only matters to --settle" with scenarios {
   with_tool(() => {
-    input = year_starting_with(
-      `{"name": "claim", "amount": -2425, "paid_by": "Ann", "split": "equal", "among": ["Ben"]}`
+    input = year.with_first(
+      "receipts",
+      `{"name": "claim", "amount": -2425, "paid_by": "Ann", "split": "equal", "among": ["Ben"]}`,
     )
 
     message = "refunds would leave Ben with a final bill of -25.00, and no bill can be negative"
-    expect run_command("--settle", input: input) == refusal(2, message)
+    expect run("--settle", input) == refusal(2, message)
 
-    (planned, _) = year_report.cut_bytes("\nSETTLING UP")
-    expect run_command("", input: input) == CommandResult { stdout: planned.utf8_lossy() }
+    expect run("", input) == CommandResult { stdout: inputs.year_report_as_planned() }
   })
 }
 
@@ -802,7 +737,7 @@ test "a refund that would make a final bill negative only matters to --settle" w
 fn expect_the_models_settlement(input: Street) -> Text {
   planned = Model(input)
   driven = planned.at_miles_driven()
-  answer = run_command("--settle --subgroups", input: samples.file_for(input))
+  answer = run("--settle --subgroups", samples.file_for(input))
   if (planned.refusal() else driven.refusal_as_driven()) is some(message) {
     expect answer == refusal(1, ([message] + planned.unneeded_section()).join("\n"))
   } else if driven.refusal_of_refunds() is some(message) {
@@ -838,9 +773,7 @@ test "a drawn year's file with refunds gets the model's answer too" with scenari
   })
 }
 
-fn run_settle(input: Street) -> CommandResult {
-  run_command("--settle", input: samples.file_for(input))
-}
+fn run_settle(input: Street) -> CommandResult { run("--settle", samples.file_for(input)) }
 
 // Adds a band for any driver, up to the miles that the message asks for.
 fn following_advice(input: Street, message: Str) -> Street {
@@ -907,8 +840,8 @@ test "without --settle, a year's miles, receipts and transfers change nothing" w
   with_tool(() => {
     for seed in 0..60 {
       input = samples.busy_street(seed)
-      expect run_command("--subgroups", input: samples.file_for(samples.with_a_year(input, seed)))
-        == run_command("--subgroups", input: samples.file_for(input))
+      expect run("--subgroups", samples.file_for(samples.with_a_year(input, seed)))
+        == run("--subgroups", samples.file_for(input))
     }
   })
 }
@@ -916,7 +849,7 @@ test "without --settle, a year's miles, receipts and transfers change nothing" w
 test "a wrong receipt is refused with or without --settle" with scenarios {
   with_tool(() => {
     for command in ["", "--settle"] {
-      expect run_command(command, input: year_with(`["Ben"]`, `["Benn"]`))
+      expect run(command, year.replacing(`["Ben"]`, `["Benn"]`))
         == refusal(2, `"receipts[3].among" ("parking fine"): "Benn" isn't a neighbor's name`)
     }
   })
@@ -925,11 +858,11 @@ test "a wrong receipt is refused with or without --settle" with scenarios {
 test "a name that only seems to be listed is refused with the one that is" with scenarios {
   with_tool(() => {
     place = `"receipts[0].paid_by" ("lease and insurance"): `
-    expect run_command("--settle", input: year_with(`"name": "Ann"`, `"name": "Ann "`))
+    expect run("--settle", year.replacing(`"name": "Ann"`, `"name": "Ann "`))
       == refusal(2, place + `"Ann" isn't a neighbor's name. Did you mean "Ann "?`)
 
     unlisted = `"tow bar" is for the car "minivan", which isn't listed`
-    expect run_command("", input: example_with(`"name": "minivan"`, `"name": "minivan\u200b"`))
+    expect run("", example.replacing(`"name": "minivan"`, `"name": "minivan\u200b"`))
       == refusal(2, unlisted + `. Did you mean "minivan<U+200B>"?`)
   })
 }
@@ -937,8 +870,7 @@ test "a name that only seems to be listed is refused with the one that is" with 
 test "input that's missing or wrong exits with 2" with scenarios {
   with_tool(() => {
     expect run_command("x") == refusal(2, `"x": no such file or folder`)
-    expect run_command("", input: example_with("Ben", "Ann"))
-      == refusal(2, `two neighbors are named "Ann"`)
+    expect run("", example.replacing("Ben", "Ann")) == refusal(2, `two neighbors are named "Ann"`)
   })
 }
 
@@ -952,7 +884,7 @@ test "a mistake in the command exits with 2" with scenarios {
 
 // Changes one byte of the example, or truncates it there.
 test "damaged input is refused or reported on, and never hangs" (position: u16, new_byte: u8?) {
-  var input = copy example
+  var input = copy example.text.bytes
   index = Int(position) % input.size
   if new_byte is some(byte) { input[index] = byte } else { input.truncate(index) }
   _ = tasks.isolated(limits: tasks.Limits { cpu: :total(1s), memory: 1 << 28 }, () => {

@@ -2,6 +2,7 @@
 import json
 import random { Rng }
 import ./catalog { AddOn, Band, Car, Catalog, Money, Name, Rate }
+import ./inputs { Input }
 import ./ledger { Receipt, Sharing, Transfer }
 import ./street { Neighbor, Street }
 
@@ -195,7 +196,7 @@ fn entry(name: Str, fields: [(Str, Text, Str)]) -> Text {
   `{` + written.join(", ") + `}`
 }
 
-fn year_lists(street: Street) -> List<(Text, List<Text>)> {
+fn year_lists(street: Street) -> List<(Str, List<Text>)> {
   people = street.neighbors.map(neighbor => json.quote(neighbor.name))
   receipts = street.receipts.map(receipt => {
     var among = List<Text>()  // These go backward, since their order shouldn't matter.
@@ -221,7 +222,7 @@ fn year_lists(street: Street) -> List<(Text, List<Text>)> {
 
 // Writes a street as README.md says to, leaving out each default. The fields are spelled out here,
 // because json.encode would follow a change to their names or defaults.
-pub fn file_for(street: Street) -> Text {
+pub fn file_for(street: Street) -> Input {
   neighbors = street.neighbors.map(neighbor => entry(neighbor.name, [
     ("miles", "{neighbor.miles}", ""),
     ("seats", "{neighbor.seats}", "1"),
@@ -249,12 +250,12 @@ pub fn file_for(street: Street) -> Text {
     ("cars", json.encode(band.cars), "null"),
   ]))
 
-  var lists: List<(Text, List<Text>)> = [
+  var lists: List<(Str, List<Text>)> = [
     ("neighbors", neighbors),
     ("cars", cars),
     ("add_ons", add_ons),
     ("insurance", bands),
   ]
   lists += year_lists(street).filter(((_, entries)) => not entries.is_empty())
-  `{` + lists.map(((name, entries)) => field(name, "[{entries.join(", ")}]")).join(",\n") + `}`
+  Input(lists)
 }

@@ -1,10 +1,9 @@
 import ./catalog { Money }
+import ./inputs { year }
 import ./samples
 
-const year: [u8] = embed "../examples/year.json"
-
 test "the example's year is settled by the shares at the miles driven" {
-  expect settle(street.parse(year)) == Settlement {
+  expect settle(year.street()) == Settlement {
     package_cost: 500_000,
     parts: [[306_000, 10_000, 0], [204_000, 30_000, 6_000]],
     bills: [316_000, 240_000],
@@ -14,12 +13,12 @@ test "the example's year is settled by the shares at the miles driven" {
 }
 
 test "a year can't be settled if no package suits the miles driven" {
-  expect settle(street.parse(year.replace("6000", "6001"))) fails split.NoPackage { group: 0b11 }
+  expect settle(year.replacing("6000", "6001").street()) fails split.NoPackage { group: 0b11 }
 }
 
 // Without the refund, the final bills are 3,160.00 and 2,400.00.
 fn year_with_equal_refund(amount: Money, among: groups.Group) -> Street {
-  var input = street.parse(year)
+  var input = year.street()
   input.receipts.push(Receipt { amount: -amount, paid_by: 0, split: :equal, among })
   input
 }

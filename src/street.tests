@@ -1,17 +1,10 @@
 import random
 import unicode
+import ./inputs { example, example_with_built_in }
 import ./samples
 
-const example: [u8] = embed "../examples/street.json"
-
-// Returns what's wrong with the example after one edit.
-fn mistake_after(from: Str, to: Str) -> Text {
-  _ = parse(example.replace(from, to)) catch mistake { return mistake.message }
-  "nothing"
-}
-
 test "the example is read, and what it leaves out has a default" {
-  street = parse(example)
+  street = parse(example.text)
   expect street.neighbors[3] == Neighbor { name: "Dev", miles: 9000, seats: 1, risk: 0 }
   expect street.catalog.cars[1].per_mile == 0.155
   expect street.catalog.add_ons == [AddOn { name: "tow bar", price: 250, cars: ["minivan"] }]
@@ -19,16 +12,16 @@ test "the example is read, and what it leaves out has a default" {
 }
 
 test "a bad value is refused with its place" {
-  expect mistake_after("3000", "-1") == `"neighbors[0].miles": must be 0 to 10000000`
-  expect mistake_after("1800", "1800.005")
+  expect example.mistake_after("3000", "-1") == `"neighbors[0].miles": must be 0 to 10000000`
+  expect example.mistake_after("1800", "1800.005")
     == `"cars[0].price": must have at most 2 digits after the point`
-  expect mistake_after("1800", "-1") == `"cars[0].price": must be 0 to 1000000000`
-  expect mistake_after(`"risk"`, `"rsik"`)
+  expect example.mistake_after("1800", "-1") == `"cars[0].price": must be 0 to 1000000000`
+  expect example.mistake_after(`"risk"`, `"rsik"`)
     == `"neighbors[2]": line 5: rsik isn't allowed here. Did you mean risk?`
-  expect mistake_after(`, "miles": 9000`, "") == `"neighbors[3].miles": is needed`
-  expect mistake_after("Ann", " ") == `"neighbors[0].name": must be a name on one line`
-  expect mistake_after("Ann", `A\nn`) == `"neighbors[0].name": must be a name on one line`
-  expect mistake_after("9000 }", "9000 },")
+  expect example.mistake_after(`, "miles": 9000`, "") == `"neighbors[3].miles": is needed`
+  expect example.mistake_after("Ann", " ") == `"neighbors[0].name": must be a name on one line`
+  expect example.mistake_after("Ann", `A\nn`) == `"neighbors[0].name": must be a name on one line`
+  expect example.mistake_after("9000 }", "9000 },")
     == "must be JSON, but has a syntax error at line 7, column 3"
 }
 
@@ -48,8 +41,8 @@ test "each limit is accepted, and the next value is refused" {
   ]
 
   for (from, allowed, refused, message) in limits {
-    expect mistake_after(from, allowed) == "nothing"
-    expect mistake_after(from, refused) == message
+    expect example.mistake_after(from, allowed) == "nothing"
+    expect example.mistake_after(from, refused) == message
   }
 }
 
@@ -61,24 +54,27 @@ test "no name that's printed can be blank, break a line or control the terminal"
     ("standard", "insurance[1].name"),
   )
 
-  expect mistake_after(name, each("", `\u00a0`, `a\rb`, `a\u2028b`, `\u001b[2J`, `a\u202eb`))
-    == "\"{place}\": must be a name on one line"
+  expect example.mistake_after(
+    name,
+    each("", `\u00a0`, `a\rb`, `a\u2028b`, `\u001b[2J`, `a\u202eb`),
+  ) == "\"{place}\": must be a name on one line"
 }
 
 test "a name that's only a zero-width space is blank" {
-  expect mistake_after("Ann", "\u{200b}") == `"neighbors[0].name": must be a name on one line`
+  expect example.mistake_after("Ann", "\u{200b}")
+    == `"neighbors[0].name": must be a name on one line`
 }
 
 test "a feature that's spelled two ways is refused wherever the second is" {
-  expect mistake_after(`2020, "features": ["tow`, `2020, "features": ["Tow`)
+  expect example.mistake_after(`2020, "features": ["tow`, `2020, "features": ["Tow`)
     == `"Tow bar" is also spelled "tow bar", so choose one spelling`
-  expect mistake_after(`0.155, "features": ["tow`, `0.155, "features": ["Tow`)
+  expect example.mistake_after(`0.155, "features": ["tow`, `0.155, "features": ["Tow`)
     == `"tow bar" is also spelled "Tow bar", so choose one spelling`
 }
 
 // Returns what's wrong with the example if the estate's built-in tow bar has this name.
 fn mistake_with_built_in(feature: Str) -> Text {
-  mistake_after(`0.155, "features": ["tow bar"`, `0.155, "features": [` + json.quote(feature))
+  example_with_built_in("[{json.quote(feature)}]").mistake()
 }
 
 test "a second spelling is refused even if it only differs in spacing, or can't be seen" {
@@ -95,7 +91,7 @@ test "a second spelling is refused even if it only differs in spacing, or can't 
 }
 
 test "two neighbors can't have names that only differ by an invisible character" {
-  expect mistake_after("Ben", "Ann\u{200b}") == `two neighbors are named "Ann<U+200B>"`
+  expect example.mistake_after("Ben", "Ann\u{200b}") == `two neighbors are named "Ann<U+200B>"`
 }
 
 // Every character that has a Unicode property, but only the first few of a long run.
@@ -148,21 +144,22 @@ test "no retyping of a feature, wherever it's named, is taken for another featur
   (first, second) = each(("tow", "bar"), ("porte", "vélos"))
   place = each(`2020, "features": [`, `0.155, "features": [`, `{ "name": `)
   plain = json.quote("{first} {second}")
-  file = example.replace(`"tow bar"`, plain)
-  expect parse(file) succeeds
+  file = example.replacing(`"tow bar"`, plain)
+  expect parse(file.text) succeeds
 
   joined = printable_chars_with("Dash_Punctuation").map(dash => "{first}{dash}{second}")
   for typed in retypings(first, second) + joined + ["{first}{second}"] {
-    expect parse(file.replace(place + plain, place + json.quote(typed))) fails Mistake { message }
-      and message.ends_with(", so choose one spelling")
+    expect parse(file.replacing(place + plain, place + json.quote(typed)).text) fails Mistake {
+      message,
+    } and message.ends_with(", so choose one spelling")
   }
 }
 
 test "no retyping of a neighbor's or a car's name is taken for another name" {
   (one, other, kind) = each(("Ann", "Ben", "neighbors"), ("hatchback", "estate", "cars"))
-  file = example.replace(one, "Zoé Two")
+  file = example.replacing(one, "Zoé Two")
   for typed in retypings("Zoé", "Two") {
-    expect parse(file.replace(other, typed)) fails Mistake { message }
+    expect parse(file.replacing(other, typed).text) fails Mistake { message }
       and message.starts_with("two {kind} are named ")
   }
 }
@@ -208,29 +205,29 @@ test "a name that a reader can tell from the listed ones is refused with no sugg
 }
 
 test "a neighbor's name isn't suggested for a car, nor a car's for a neighbor" {
-  expect mistake_after(`["minivan"]`, `["ann"]`)
+  expect example.mistake_after(`["minivan"]`, `["ann"]`)
     == `"tow bar" is for the car "ann", which isn't listed`
   transfer = `"transfers": [{"from": "Estate", "to": "Ann", "amount": 1}], `
-  expect mistake_after(`"insurance"`, transfer + `"insurance"`)
+  expect example.mistake_after(`"insurance"`, transfer + `"insurance"`)
     == `"transfers[0].from": "Estate" isn't a neighbor's name`
 }
 
 test "names that a reader can tell apart are accepted" {
   (one, other) = each(("Jo Ann", "Joann"), ("José", "Jose"), ("1-2", "12"), ("李明", "李朋"))
-  expect parse(example.replace("Ann", one).replace("Ben", other)) succeeds
+  expect parse(example.replacing("Ann", one).replacing("Ben", other).text) succeeds
   expect mistake_with_built_in(each("tow bars", "tow bar+", "tow bär", "bar tow")) == "nothing"
 }
 
 test "names have to be told apart, and have to match" {
-  expect mistake_after("Ben", "ann") == `two neighbors are named "ann"`
-  expect mistake_after("estate", "minivan") == `two cars are named "minivan"`
-  expect mistake_after(`["minivan"]`, `["van"]`)
+  expect example.mistake_after("Ben", "ann") == `two neighbors are named "ann"`
+  expect example.mistake_after("estate", "minivan") == `two cars are named "minivan"`
+  expect example.mistake_after(`["minivan"]`, `["van"]`)
     == `"tow bar" is for the car "van", which isn't listed`
-  expect mistake_after(`["minivan"]`, `["minivan", "Estate"]`)
+  expect example.mistake_after(`["minivan"]`, `["minivan", "Estate"]`)
     == `"tow bar" is for the car "Estate", which isn't listed. Did you mean "estate"?`
-  expect mistake_after("700", `700, "cars": ["van"]`)
+  expect example.mistake_after("700", `700, "cars": ["van"]`)
     == `"standard" is for the car "van", which isn't listed`
-  expect mistake_after(`"tow bar", "price"`, `"Tow bar", "price"`)
+  expect example.mistake_after(`"tow bar", "price"`, `"Tow bar", "price"`)
     == `"tow bar" is also spelled "Tow bar", so choose one spelling`
 }
 
@@ -260,10 +257,10 @@ test "a file is refused for its first repeated need, but not for a shared need o
     }
 
     if first_repeated_need(input.neighbors) is some(expected) {
-      expect parse(samples.file_for(input)) fails Mistake { message } and message == expected
+      expect parse(samples.file_for(input).text) fails Mistake { message } and message == expected
       refused += 1
     } else {
-      expect parse(samples.file_for(input)).neighbors == input.neighbors
+      expect parse(samples.file_for(input).text).neighbors == input.neighbors
     }
   }
 
@@ -271,8 +268,8 @@ test "a file is refused for its first repeated need, but not for a shared need o
 }
 
 test "a repeated need is quoted as usual, and any other mistake comes before it" {
-  repeating = example.replace(`"seats": 7 }`, `"features": ["ski\u00a0rack", "ski\u00a0rack"] }`)
-  expect parse(repeating) fails Mistake { message }
+  repeating = example.replacing(`"seats": 7 }`, `"features": ["ski\u00a0rack", "ski\u00a0rack"] }`)
+  expect parse(repeating.text) fails Mistake { message }
     and message.starts_with(`Ann needs "ski<U+00A0>rack" twice`)
 
   receipt = `{"name": "fuel", "amount": 1, "paid_by": "Eve", "split": "miles"}`
@@ -288,8 +285,8 @@ test "a repeated need is quoted as usual, and any other mistake comes before it"
     (`"insurance"`, `"transfers": [` + transfer + `], "insurance"`),
   )
 
-  expect parse(repeating.replace(from, to)) fails Mistake { message }
-    and message == mistake_after(from, to)
+  expect parse(repeating.replacing(from, to).text) fails Mistake { message }
+    and message == example.mistake_after(from, to)
 }
 
 fn street_of(people: Int) -> Text {
