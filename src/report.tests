@@ -55,25 +55,27 @@ test "the report is the model's on streets that reach each of its rare cases" {
   }
 }
 
-fn printed_settlement(street: Street) -> List<Text> {
+// Returns the printed lines, of which there are none if the year is refused.
+fn expect_the_models_settlement(street: Street) -> List<Text> {
+  expected = Model(street).at_miles_driven()
+  if expected.refusal_of_refunds() is not none {
+    expect street.receipts.any(receipt => receipt.amount < 0)
+    expect settlement.settle(street) fails settlement.NegativeBill { .. }
+    return []
+  }
+
   var lines = List<Text>()
   write_settlement(street, settlement.settle(street), line => lines.push(line))
-  lines
-}
-
-fn expect_the_models_settlement(seed: Int) -> List<Text> {
-  street = samples.with_a_year(samples.served_busy_street(seed), seed)
-  lines = printed_settlement(street)
-  expect lines == Model(street).at_miles_driven().settling_sections(street)
+  expect lines == expected.settling_sections(street)
   lines
 }
 
 test "a drawn year is settled as the model settles it" (seed: u32) {
-  _ = expect_the_models_settlement(seed)
+  _ = expect_the_models_settlement(samples.served_year(seed))
 }
 
 test "years are settled as the model settles them, with every number of payments" {
-  years = List.filled_by(300, seed => expect_the_models_settlement(seed))
+  years = List.filled_by(300, seed => expect_the_models_settlement(samples.served_year(seed)))
   counts = years.map(lines => lines.count(line => line.contains(" pays ")))
   expect Set.of(counts) == Set.of([0, 1, 2, 3, 4, 5])
   expect years.any(
@@ -85,26 +87,15 @@ test "years are settled as the model settles them, with every number of payments
   expect notes.has(none) and notes.any(note => note is some(line) and line.count(",") >= 2)
 }
 
-// Returns no lines if the year is refused.
-fn expect_the_models_refunds(seed: Int) -> List<Text> {
-  street = samples.with_a_refunded_year(samples.served_busy_street(seed), seed)
-  expected = Model(street).at_miles_driven()
-  if expected.refusal_of_refunds() is not none {
-    expect settlement.settle(street) fails settlement.NegativeBill { .. }
-    return []
-  }
-
-  lines = printed_settlement(street)
-  expect lines == expected.settling_sections(street)
-  lines
-}
-
 test "a drawn year with refunds is settled or refused as the model says" (seed: u32) {
-  _ = expect_the_models_refunds(seed)
+  _ = expect_the_models_settlement(samples.served_refunded_year(seed))
 }
 
 test "refunds are counted as the model counts them, in years that reach each rare case" {
-  years = List.filled_by(300, seed => expect_the_models_refunds(seed).join("\n"))
+  years = List.filled_by(
+    300,
+    seed => expect_the_models_settlement(samples.served_refunded_year(seed)).join("\n"),
+  )
   expect years.has("")
   rare = [
     "after refunds of 0.01.",

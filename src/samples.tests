@@ -184,6 +184,12 @@ pub fn with_a_refunded_year(take street: Street, seed: Int) -> Street {
   year
 }
 
+pub fn served_year(seed: Int) -> Street { with_a_year(served_busy_street(seed), seed) }
+
+pub fn served_refunded_year(seed: Int) -> Street {
+  with_a_refunded_year(served_busy_street(seed), seed)
+}
+
 fn field(name: Str, value: Str) -> Text { "\"{name}\": {value}" }
 
 // Each field is its name, its value and the default that README.md gives, if it has one.

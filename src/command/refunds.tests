@@ -208,7 +208,7 @@ test "a receipt that's refunded in full only changes the refunds' total" with sc
   with_tool(() => {
     var rng = random.new(1)
     for seed in 0..100 {
-      var input = samples.with_a_refunded_year(samples.served_busy_street(seed), seed)
+      var input = samples.served_refunded_year(seed)
       was = run_settle(input)
       receipt = samples.draw_receipt(edit rng, input.neighbors.size, 1 + rng.below(33_333_333_333))
       for entry in [receipt, Receipt { ..receipt, amount: -receipt.amount }] {
@@ -225,7 +225,7 @@ test "the order of the receipts changes neither a report nor a negative bill's r
   with_tool(() => {
     var rng = random.new(1)
     for seed in 0..100 {
-      var input = samples.with_a_refunded_year(samples.served_busy_street(seed), seed)
+      var input = samples.served_refunded_year(seed)
       was = run_settle(input)
       rng.shuffle(edit input.receipts)
       expect run_settle(input) == was
