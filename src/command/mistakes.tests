@@ -1,7 +1,7 @@
 // Mistakes in the command or its file.
 import tasks
 import server/scenarios { run_command }
-import ../inputs { example, year }
+import ../inputs { Input, example, year }
 import ../main { refusal, run, with_tool }
 import ../report
 import ../split
@@ -41,6 +41,18 @@ test "input that's missing or wrong exits with 2" with scenarios {
   with_tool(() => {
     expect run_command("x") == refusal(2, `"x": no such file or folder`)
     expect run("", example.replacing("Ben", "Ann")) == refusal(2, `two neighbors are named "Ann"`)
+  })
+}
+
+test "21 neighbors are refused" with scenarios {
+  input = Input([
+    ("neighbors", List.filled_by(21, at => `{"miles": 100, "name": "` + "N{at + 1}" + `"}`)),
+    ("cars", [`{"name": "gift", "seats": 5, "price": 0}`]),
+    ("insurance", [`{"name": "standard", "price": 400}`]),
+  ])
+
+  with_tool(() => {
+    expect run("", input) == refusal(2, `"neighbors": must list 1 to 20 neighbors`)
   })
 }
 

@@ -193,6 +193,41 @@ test "a refund that would make a final bill negative only matters to --settle" w
   })
 }
 
+test "a final bill of 0.00 is allowed, even if it takes a leftover cent" with scenarios {
+  payout = `{"name": "payout", "paid_by": "Ann", "split": "equal", `
+  input = year
+    .with_last("receipts", payout + `"amount": -3160, "among": ["Ann"]}`)
+    .with_last("receipts", payout + `"amount": -0.01}`)
+
+  expect_settled(input, """
+    SETTLING UP
+      Receipts come to 2,399.99, of which 5,100.00 is for the package.
+      That's after refunds of 3,160.01.
+      At the miles driven, the cheapest package costs 5,000.00:
+        minivan 3,000.00 + standard insurance 400.00 + 8,000 miles 1,600.00
+
+      Neighbor  Miles planned  Miles driven
+      Ann               3,000         2,000
+      Ben               4,000         6,000
+
+      Neighbor   Package  By miles    Equally  Final bill      Paid    Owes
+      Ann       3,060.00    100.00  -3,160.00        0.00     99.99  -99.99
+      Ben       2,040.00    300.00      59.99    2,399.99  2,300.00   99.99
+
+    WHO PAYS WHOM
+      Ben pays Ann 99.99
+    """)
+}
+
+test "a final bill of -0.01 is refused" with scenarios {
+  payout =
+    `{"name": "payout", "amount": -2400.01, "paid_by": "Ann", "split": "equal", "among": ["Ben"]}`
+  message = "refunds would leave Ben with a final bill of -0.01, and no bill can be negative"
+  with_tool(() => {
+    expect run("--settle", year.with_last("receipts", payout)) == refusal(2, message)
+  })
+}
+
 test "a drawn year's file with refunds gets the model's answer too" with scenarios {
   with_tool(() => {
     errors = List.filled_by(100, seed => {

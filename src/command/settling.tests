@@ -323,6 +323,27 @@ test "the settlement names its own package, which may not be the planned one" wi
     """)
 }
 
+test "a receipt that's listed twice counts twice" with scenarios {
+  tires = `{"name": "tires", "amount": 400, "paid_by": "Ben", "split": "miles"}`
+  expect_settled(year.with_last("receipts", tires), """
+    SETTLING UP
+      Receipts come to 5,960.00, of which 5,100.00 is for the package.
+      At the miles driven, the cheapest package costs 5,000.00:
+        minivan 3,000.00 + standard insurance 400.00 + 8,000 miles 1,600.00
+
+      Neighbor  Miles planned  Miles driven
+      Ann               3,000         2,000
+      Ben               4,000         6,000
+
+      Neighbor   Package  By miles  Equally  Final bill      Paid  Owes
+      Ann       3,060.00    200.00     0.00    3,260.00  3,260.00  0.00
+      Ben       2,040.00    600.00    60.00    2,700.00  2,700.00  0.00
+
+    WHO PAYS WHOM
+      Nobody owes anything.
+    """)
+}
+
 test "miles driven that no package suits only matter to --settle" with scenarios {
   with_tool(() => {
     input = year.replacing("6000", "6001")
@@ -348,7 +369,7 @@ test "the band to add can be for a single mile" with scenarios {
   input = Input([
     ("neighbors", [`{"name": "Ann", "miles": 0, "driven": 1}`]),
     ("cars", [`{"name": "gift", "seats": 5, "price": 0}`]),
-    ("insurance", [`{"name": "parked", "price": 0, "max_miles": 0}`]),
+    ("insurance", [`{"name": "parked", "max_miles": 0, "price": ` + each("0", "50") + "}"]),
   ])
 
   with_tool(() => {
