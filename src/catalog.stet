@@ -1,5 +1,4 @@
 // What's for sale: cars, add-ons and insurance bands. Every price is for the same period.
-import json { Json }
 import ./spelling
 
 // Names are printed as they are, so one can't be allowed to break a line or control the terminal.
@@ -44,10 +43,6 @@ pub data Band {
   max_miles: Miles? = none,
   cars: List<Text>? = none,  // The cars that it insures, or none if it insures them all.
 }
-
-Car is Json
-AddOn is Json
-Band is Json
 
 // A car, and what's sold for it.
 pub data Offer { car: Car, add_ons: List<AddOn>, bands: List<Band> }

@@ -1,5 +1,6 @@
 // The input files that tests start from, and the ways to build or change one. Drawn streets are in
 // samples.tests.
+import ./reading/street_file
 import ./street { Street }
 
 pub data Input { text: Text }
@@ -47,7 +48,7 @@ pub fn Input.with_last(self, list: Str, entry: Str) -> Input {
   @replacing(entries, "{entries}, {entry}")
 }
 
-pub fn Input.street(self) -> Street { street.parse(@text) }
+pub fn Input.street(self) -> Street { street_file.parse(@text) }
 
 // Returns what's wrong with the file, which may be "nothing".
 pub fn Input.mistake(self) -> Text {

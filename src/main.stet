@@ -5,10 +5,12 @@
 import cli
 import io
 import system
+import ./reading/mistakes { Mistake }
+import ./reading/street_file
 import ./report
 import ./settlement { NegativeBill, Settlement }
 import ./split { NoPackage }
-import ./street { Mistake, Street }
+import ./street { Street }
 import ./wording
 
 // Splits a shared car's costs by what each neighbor adds, averaged over every order of joining.
@@ -23,7 +25,7 @@ Options is cli.Cli { file as "FILE" }
 fn read_street(file: cli.File?) -> Street {
   reader = io.reader_or_stdin(file?.path())
   source = reader.read_all()
-  street.parse(source)
+  street_file.parse(source)
 }
 
 // The planned miles have a package, but those driven don't.

@@ -1,9 +1,7 @@
-// The input file: who shares the car, what they can choose from, and how the year really went.
-import json { Json }
-import ./catalog { AddOn, Band, Car, Catalog, Name, Risk, Seats }
+// Who shares the car, what they can choose from, and how the year really went.
+import ./catalog { Catalog, Name, Risk, Seats }
 import ./groups
-import ./ledger { Receipt, ReceiptEntry, Transfer, TransferEntry }
-import ./spelling { quoted }
+import ./ledger { Receipt, Transfer }
 
 // This limit keeps the whole street's mileage cost within a Money.
 pub type OwnMiles = Int where 0 <= it <= 10_000_000
@@ -40,97 +38,4 @@ pub fn Street.as_driven(self) -> Street {
   })
 
   Street { ..self, neighbors }
-}
-
-data StreetFile {
-  neighbors: Neighbors,
-  cars: List<Car>,
-  add_ons: List<AddOn> = [],
-  insurance: List<Band>,
-  receipts: List<ReceiptEntry> = [],
-  transfers: List<TransferEntry> = [],
-}
-
-Neighbor is Json
-StreetFile is Json
-
-pub data Mistake { message: Text }
-
-spec fn are_distinct(features: [Name]) -> Bool {
-  every at, feature in features { not features[..at].has(feature) }
-}
-
-pub fn parse(source: [u8]) -> Street {
-  // A package has one of each feature, so this is what gives each of a neighbor's needs its own.
-  claim if succeeds {
-    every neighbor in result.neighbors { are_distinct(neighbor.features) }
-  }
-
-  file = json.decode_strict<StreetFile>(source) catch e { fail Mistake { message: "{e}" } }
-  check_unique("neighbors", file.neighbors.map(neighbor => neighbor.name))
-  check_unique("cars", file.cars.map(car => car.name))
-  for add_on in file.add_ons { check_cars_are_listed(add_on.name, add_on.cars, file.cars) }
-  for band in file.insurance { check_cars_are_listed(band.name, band.cars, file.cars) }
-  check_spelling(
-    file.neighbors.flat_map(neighbor => neighbor.features)
-      + file.cars.flat_map(car => car.features)
-      + file.add_ons.map(add_on => add_on.name)
-  )
-
-  receipts = ledger.read_receipts(file.receipts, file.neighbors)
-  transfers = ledger.read_transfers(file.transfers, file.neighbors)
-
-  // This stays last, since any other mistake is to be reported first.
-  for neighbor in file.neighbors { check_needs_are_distinct(neighbor) }
-
-  Street {
-    neighbors: file.neighbors,
-    catalog: Catalog(file.cars, file.add_ons, file.insurance),
-    receipts,
-    transfers,
-  }
-}
-
-fn check_unique(kind: Str, names: [Name]) {
-  var seen = Set<Text>()
-  for name in names {
-    if not seen.add(spelling.name_key(name)) {
-      fail Mistake { message: "two {kind} are named {quoted(name)}" }
-    }
-  }
-}
-
-fn check_cars_are_listed(item: Str, wanted: List<Text>?, cars: [Car]) {
-  names = wanted else return
-  for name in names {
-    if not cars.any(car => car.name == name) {
-      problem = "{quoted(item)} is for the car {quoted(name)}, which isn't listed"
-      fail Mistake { message: problem + spelling.suggestion(name, cars.map(car => car.name)) }
-    }
-  }
-}
-
-// Features are matched exactly, so a car with a "Tow bar" would quietly be sold a "tow bar" too.
-fn check_spelling(features: [Name]) {
-  var spellings = Map<Text, Text>()
-  for feature in features {
-    first = spellings.get_or_insert(spelling.feature_key(feature), feature)
-    if first != feature {
-      fail Mistake {
-        message: "{quoted(first)} is also spelled {quoted(feature)}, so choose one spelling",
-      }
-    }
-  }
-}
-
-fn check_needs_are_distinct(neighbor: Neighbor) {
-  claim succeeds == are_distinct(neighbor.features)
-
-  var seen = Set<Name>()
-  for feature in neighbor.features {
-    if not seen.add(feature) {
-      advice = "list it once, or give the second one a name of its own"
-      fail Mistake { message: "{neighbor.name} needs {quoted(feature)} twice, so {advice}" }
-    }
-  }
 }

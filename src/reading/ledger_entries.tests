@@ -1,4 +1,5 @@
-import ./inputs { year }
+import json
+import ../inputs { year }
 
 test "the example's miles driven, receipts and transfers are read" {
   input = year.street()

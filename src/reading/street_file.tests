@@ -1,7 +1,7 @@
 import random
 import unicode
-import ./inputs { example, example_with_built_in }
-import ./samples
+import ../inputs { example, example_with_built_in }
+import ../samples
 
 test "the example is read, and what it leaves out has a default" {
   street = parse(example.text)

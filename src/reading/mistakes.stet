@@ -1,0 +1,2 @@
+// What's wrong with the input file.
+pub data Mistake { message: Text }
