@@ -1,7 +1,6 @@
 // Names as a reader sees them. Pasted text often has characters that can't be seen, or that pass
 // for a plain space.
 import unicode
-import ./catalog { Name }
 
 const empty_braille_cell: Char = '\u{2800}'
 
@@ -20,13 +19,6 @@ fn visible_words(name: Str) -> Text {
 
 // Two names have the same key if a reader would take them for the same name.
 pub fn name_key(name: Str) -> Text { unicode.name_key(visible_words(name)) }
-
-// Ends a message that `name` isn't listed. It's empty unless a listed name passes for that one.
-pub fn suggestion(name: Str, listed: [Name]) -> Text {
-  key = name_key(name)
-  meant = listed.first_where(other => name_key(other) == key) else return ""
-  ". Did you mean {quoted(meant)}?"
-}
 
 // Jo Ann and Joann are two people, but "tow bar", "tow-bar" and "towbar" are one feature.
 pub fn feature_key(feature: Str) -> Text {

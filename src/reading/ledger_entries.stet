@@ -3,7 +3,6 @@ import ../catalog { Name, Price }
 import ../groups { Group, Person }
 import ../ledger { Receipt, ReceiptAmount, Sharing, Transfer }
 import ../spelling { quoted }
-import ../street { Neighbors }
 import ./mistakes { Mistake }
 
 pub data ReceiptEntry {
@@ -18,7 +17,7 @@ pub data TransferEntry { from: Text, to: Text, amount: Price }
 
 data BadField { field: Text, problem: Text }
 
-pub fn read_receipts(entries: [ReceiptEntry], neighbors: Neighbors) -> List<Receipt> {
+pub fn read_receipts(entries: [ReceiptEntry], neighbors: [Name]) -> List<Receipt> {
   var receipts = List<Receipt>()
   for at, entry in entries {
     receipt = entry.receipt(neighbors) catch e {
@@ -31,7 +30,7 @@ pub fn read_receipts(entries: [ReceiptEntry], neighbors: Neighbors) -> List<Rece
   receipts
 }
 
-pub fn read_transfers(entries: [TransferEntry], neighbors: Neighbors) -> List<Transfer> {
+pub fn read_transfers(entries: [TransferEntry], neighbors: [Name]) -> List<Transfer> {
   var transfers = List<Transfer>()
   for at, entry in entries {
     transfer = entry.transfer(neighbors) catch e {
@@ -44,7 +43,7 @@ pub fn read_transfers(entries: [TransferEntry], neighbors: Neighbors) -> List<Tr
   transfers
 }
 
-fn ReceiptEntry.receipt(self, neighbors: Neighbors) -> Receipt {
+fn ReceiptEntry.receipt(self, neighbors: [Name]) -> Receipt {
   paid_by = person_named(@paid_by, "paid_by", neighbors)
   split = Sharing.from_name(@split) else fail BadField {
     field: "split",
@@ -58,7 +57,7 @@ fn ReceiptEntry.receipt(self, neighbors: Neighbors) -> Receipt {
   Receipt { amount: @amount, paid_by, split, among: @sharers(neighbors) }
 }
 
-fn ReceiptEntry.sharers(self, neighbors: Neighbors) -> Group {
+fn ReceiptEntry.sharers(self, neighbors: [Name]) -> Group {
   names = @among else return groups.everyone(neighbors.size)
   if names.is_empty() { fail BadField { field: "among", problem: "can't be empty" } }
   var group: Group = 0
@@ -74,7 +73,7 @@ fn ReceiptEntry.sharers(self, neighbors: Neighbors) -> Group {
   group
 }
 
-fn TransferEntry.transfer(self, neighbors: Neighbors) -> Transfer {
+fn TransferEntry.transfer(self, neighbors: [Name]) -> Transfer {
   from = person_named(@from, "from", neighbors)
   to = person_named(@to, "to", neighbors)
   if from == to {
@@ -84,9 +83,8 @@ fn TransferEntry.transfer(self, neighbors: Neighbors) -> Transfer {
   Transfer { from, to, amount: @amount }
 }
 
-fn person_named(name: Str, field: Str, neighbors: Neighbors) -> Person {
-  neighbors.find_where(neighbor => neighbor.name[..] == name) else {
-    suggestion = spelling.suggestion(name, neighbors.map(neighbor => neighbor.name))
-    fail BadField { field, problem: "{quoted(name)} isn't a neighbor's name{suggestion}" }
+fn person_named(name: Str, field: Str, neighbors: [Name]) -> Person {
+  mistakes.look_up(name, neighbors, () => "{quoted(name)} isn't a neighbor's name") catch e {
+    fail BadField { field, problem: e.message }
   }
 }

@@ -21,6 +21,7 @@ spec fn are_distinct(features: [Name]) -> Bool {
   every at, feature in features { not features[..at].has(feature) }
 }
 
+// The order of these steps decides which of several mistakes is reported.
 pub fn parse(source: [u8]) -> Street {
   // A package has one of each feature, so this is what gives each of a neighbor's needs its own.
   claim if succeeds {
@@ -28,28 +29,38 @@ pub fn parse(source: [u8]) -> Street {
   }
 
   file = json.decode_strict<StreetFile>(source) catch e { fail Mistake { message: "{e}" } }
-  check_unique("neighbors", file.neighbors.map(neighbor => neighbor.name))
-  check_unique("cars", file.cars.map(car => car.name))
-  for add_on in file.add_ons { check_cars_are_listed(add_on.name, add_on.cars, file.cars) }
-  for band in file.insurance { check_cars_are_listed(band.name, band.cars, file.cars) }
-  check_spelling(
-    file.neighbors.flat_map(neighbor => neighbor.features)
-      + file.cars.flat_map(car => car.features)
-      + file.add_ons.map(add_on => add_on.name)
-  )
-
-  receipts = ledger_entries.read_receipts(file.receipts, file.neighbors)
-  transfers = ledger_entries.read_transfers(file.transfers, file.neighbors)
+  check_names(file)
+  street = file.street()
 
   // This stays last, since any other mistake is to be reported first.
-  for neighbor in file.neighbors { check_needs_are_distinct(neighbor) }
+  for neighbor in street.neighbors { check_needs_are_distinct(neighbor) }
 
-  Street {
-    neighbors: file.neighbors,
-    catalog: Catalog(file.cars, file.add_ons, file.insurance),
-    receipts,
-    transfers,
-  }
+  street
+}
+
+// Fails for a mistake in a receipt, or else in a transfer.
+fn StreetFile.street(take self) -> Street {
+  names = @neighbors.map(neighbor => neighbor.name)
+  receipts = ledger_entries.read_receipts(@receipts, names)
+  transfers = ledger_entries.read_transfers(@transfers, names)
+  catalog = Catalog(@cars, @add_ons, @insurance)
+  Street { neighbors: @neighbors, catalog, receipts, transfers }
+}
+
+// Each name of a neighbor, a car or a feature has to stand for just one of them.
+fn check_names(file: StreetFile) {
+  cars = file.cars.map(car => car.name)
+  check_unique("neighbors", file.neighbors.map(neighbor => neighbor.name))
+  check_unique("cars", cars)
+  for add_on in file.add_ons { check_cars_are_listed(add_on.name, add_on.cars, cars) }
+  for band in file.insurance { check_cars_are_listed(band.name, band.cars, cars) }
+  check_spelling(file.features())
+}
+
+fn StreetFile.features(self) -> List<Name> {
+  @neighbors.flat_map(neighbor => neighbor.features)
+    + @cars.flat_map(car => car.features)
+    + @add_ons.map(add_on => add_on.name)
 }
 
 fn check_unique(kind: Str, names: [Name]) {
@@ -61,13 +72,12 @@ fn check_unique(kind: Str, names: [Name]) {
   }
 }
 
-fn check_cars_are_listed(item: Str, wanted: List<Text>?, cars: [Car]) {
+fn check_cars_are_listed(item: Str, wanted: List<Text>?, cars: [Name]) {
   names = wanted else return
   for name in names {
-    if not cars.any(car => car.name == name) {
-      problem = "{quoted(item)} is for the car {quoted(name)}, which isn't listed"
-      fail Mistake { message: problem + spelling.suggestion(name, cars.map(car => car.name)) }
-    }
+    _ = mistakes.look_up(name, cars, () => {
+      "{quoted(item)} is for the car {quoted(name)}, which isn't listed"
+    })
   }
 }
 
