@@ -88,17 +88,14 @@ fn offer_for(car: Car, add_ons: [AddOn], bands: [Band]) -> Offer {
 
   Offer {
     car,
-    add_ons: add_ons.filter(add_on => add_on.fits(car)),
-    bands: bands.filter(band => band.insures(car)),
+    add_ons: add_ons.filter(add_on => is_sold_for(add_on.cars, car)),
+    bands: bands.filter(band => is_sold_for(band.cars, car)),
   }
 }
 
-fn AddOn.fits(self, car: Car) -> Bool {
-  if @cars is some(names) { names.has(car.name) } else { true }
-}
-
-fn Band.insures(self, car: Car) -> Bool {
-  if @cars is some(names) { names.has(car.name) } else { true }
+// The claims check this against `is_for`, so neither may call the other.
+fn is_sold_for(cars: List<Text>?, car: Car) -> Bool {
+  if cars is some(names) { names.has(car.name) } else { true }
 }
 
 pub fn Band.allows(self, risk: Risk, miles: Miles) -> Bool {
