@@ -85,7 +85,7 @@ pub fn of(shared: Split) -> List<Breakdown> {
     )
     prove shares.sum() == shares[0] + shares[1] + shares[2] + shares[3]
     prove shares.sum() == shared.shares[person]
-    cents = rounding.round_to_total(shares, shapley.order_count(people), bill)
+    cents = rounding.round_shares(shares, shapley.order_count(people), bill)
     rows.push(Breakdown { shares, cents })
   }
 

@@ -225,7 +225,7 @@ pub fn final_bills(street: Street, shares: [i128]) -> FinalBills {
   proof are_the_exact_bills(values(exact), street, shares, cent.value())
   total = street.receipts.sum(receipt => receipt.amount.units)
   proof three_kinds_add_up(street.receipts, receipt => receipt.amount.units)
-  bills = rounding.round_big_to_total(exact, cent, total)
+  bills = rounding.round_to_total(exact, cent, total)
   proof rounding.keeps_signs(values(exact), cent.value(), bills)
   var parts = List<List<Int>>()
   for person, bill in bills {
@@ -242,7 +242,7 @@ pub fn final_bills(street: Street, shares: [i128]) -> FinalBills {
     own = [for_package[person], by_miles[person], equally[person]]
     prove values(own) == exact_parts(person, street, shares, cent.value())
     prove values(own).sum() == values(exact)[person]
-    parts.push(rounding.round_big_to_total(own, cent, bill))
+    parts.push(rounding.round_to_total(own, cent, bill))
   }
 
   FinalBills { bills, parts }

@@ -24,24 +24,13 @@ spec fn has_priority(fraction: Int, at: Int, other_fraction: Int, other_at: Int)
   fraction > other_fraction or (fraction == other_fraction and at < other_at)
 }
 
+pub spec fn values(numbers: [Integer]) -> [Int] { numbers.map(number => number.value()) }
+
 // Each share is `numerators[i] / denominator` cents, and `total` is within a cent of their sum.
 //
 // Every share is rounded down. The leftover cents then go, one each, to the shares that lost the
 // most by that, and a tie goes to the share that's listed first.
-pub fn round_to_total(numerators: [i128], denominator: Int, total: Int) -> List<Int> {
-  require denominator > 0
-  proved require -denominator < total * denominator - numerators.sum() < denominator
-  claim result.sum() == total
-  claim follows_rule(numerators, denominator, result)
-
-  wide = numerators.map(numerator => Integer.from_i128(numerator))
-  round_big_to_total(wide, Integer.from_int(denominator), total)
-}
-
-pub spec fn values(numbers: [Integer]) -> [Int] { numbers.map(number => number.value()) }
-
-// `round_to_total`, for fractions whose terms may be of any size.
-pub fn round_big_to_total(numerators: [Integer], denominator: Integer, total: Int) -> List<Int> {
+pub fn round_to_total(numerators: [Integer], denominator: Integer, total: Int) -> List<Int> {
   spec one_cent = denominator.value()
   proved require -one_cent < total * one_cent - values(numerators).sum() < one_cent
   claim result.sum() == total
@@ -62,7 +51,7 @@ pub fn round_big_to_total(numerators: [Integer], denominator: Integer, total: In
 
   spec floors = cents
   spec fractions = values(lost)
-  proof parts_add_up(values(numerators), one_cent, floors, fractions)
+  proof floors_and_fractions_add_up(values(numerators), one_cent, floors, fractions)
   leftover = total - cents.sum()
   for given in 0..leftover {
     invariant cents.sum() == floors.sum() + given
@@ -93,6 +82,17 @@ pub fn round_big_to_total(numerators: [Integer], denominator: Integer, total: In
   cents
 }
 
+// `round_to_total`, for Shapley shares, which are kept in cents times the number of joining orders.
+pub fn round_shares(shares: [i128], orders: Int, total: Int) -> List<Int> {
+  require orders > 0
+  proved require -orders < total * orders - shares.sum() < orders
+  claim result.sum() == total
+  claim follows_rule(shares, orders, result)
+
+  numerators = shares.map(share => Integer.from_i128(share))
+  round_to_total(numerators, Integer.from_int(orders), total)
+}
+
 fn first_largest(numbers: [Integer]) -> Int {
   require not numbers.is_empty()
   claim 0 <= result < numbers.size
@@ -106,14 +106,4 @@ fn first_largest(numbers: [Integer]) -> Int {
   }
 
   largest
-}
-
-proof fn parts_add_up(numerators: [Int], denominator: Int, cents: [Int], lost: [Int]) {
-  require cents.size == numerators.size, lost.size == numerators.size
-  require every at, numerator in numerators { numerator == cents[at] * denominator + lost[at] }
-  claim numerators.sum() == cents.sum() * denominator + lost.sum()
-
-  if numerators.size > 0 {
-    parts_add_up(numerators[1..], denominator, cents[1..], lost[1..])
-  }
 }

@@ -44,7 +44,7 @@ pub fn Split.new(take costs: List<Itemized>, people: Headcount) -> Split {
   shares = shapley.added_costs(cents, people)
   proof shapley.shares_add_up(cents, people, shares)
   total = cents[groups.everyone(people)]
-  bills = rounding.round_to_total(shares, shapley.order_count(people), total)
+  bills = rounding.round_shares(shares, shapley.order_count(people), total)
   Split { costs, shares, bills }
 }
 

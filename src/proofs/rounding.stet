@@ -1,5 +1,23 @@
 part of rounding
 
+proof fn floors_and_fractions_add_up(
+  numerators: [Int],
+  denominator: Int,
+  floors: [Int],
+  fractions: [Int],
+) {
+  require floors.size == numerators.size, fractions.size == numerators.size
+  require every at, numerator in numerators {
+    numerator == floors[at] * denominator + fractions[at]
+  }
+
+  claim numerators.sum() == floors.sum() * denominator + fractions.sum()
+
+  if numerators.size > 0 {
+    floors_and_fractions_add_up(numerators[1..], denominator, floors[1..], fractions[1..])
+  }
+}
+
 pub proof fn keeps_signs(numerators: [Int], denominator: Int, cents: [Int]) {
   require follows_rule(numerators, denominator, cents)
   claim every at, share in numerators {
