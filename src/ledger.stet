@@ -4,7 +4,7 @@ part proofs/ledger
 import ./catalog { Money, Price }
 import ./groups { Group, Person }
 
-// How a receipt is shared. The file uses the names of these cases.
+// How a receipt is shared. In the file, its `split` is the name of one of these cases.
 pub table Sharing | heading: Str {
   package         | "Package"
   miles           | "By miles"
@@ -17,7 +17,7 @@ pub type ReceiptAmount = Money where -1_000_000_000 <= it <= 1_000_000_000
 pub data Receipt {
   amount: ReceiptAmount,
   paid_by: Person,  // For a refund, whoever got the money.
-  split: Sharing,
+  sharing: Sharing,
   among: Group,  // Everyone, unless an equal receipt lists fewer.
 }
 

@@ -411,7 +411,7 @@ fn Model.portion(self, receipt: Receipt, person: Int) -> Fraction {
   cents = receipt.amount.units
   miles = @street.neighbors.map(neighbor => Int(neighbor.miles))
   among = picked(List.filled_by(miles.size, at => at), receipt.among)
-  match receipt.split {
+  match receipt.sharing {
     :package if @shares().any(share => share != 0) =>
       part_of(cents, @shares()[person], @shares().sum())
     :miles if miles.any(own => own != 0) => part_of(cents, miles[person], miles.sum())
@@ -488,9 +488,9 @@ fn Model.miles_table(self, planned: Street) -> List<Text> {
 pub fn Model.settling_sections(self, planned: Street) -> List<Text> {
   receipts = @street.receipts
   kinds = [
-    receipts.filter(receipt => receipt.split is :package),
-    receipts.filter(receipt => receipt.split is :miles),
-    receipts.filter(receipt => receipt.split is :equal),
+    receipts.filter(receipt => receipt.sharing is :package),
+    receipts.filter(receipt => receipt.sharing is :miles),
+    receipts.filter(receipt => receipt.sharing is :equal),
   ]
 
   total = receipts.sum(receipt => receipt.amount.units)

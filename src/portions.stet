@@ -23,9 +23,9 @@ pub spec fn are_shares_for(shares: [Int], street: Street) -> Bool {
 }
 
 // The rule for sharing: a receipt is shared in proportion to these.
-spec fn stakes(split: Sharing, among: Group, street: Street, shares: [Int]) -> [Int] {
+spec fn stakes(sharing: Sharing, among: Group, street: Street, shares: [Int]) -> [Int] {
   people = range_list(0, street.neighbors.size)
-  wanted = match split {
+  wanted = match sharing {
     :package => shares
     :miles => street.neighbors.map(neighbor => Int(neighbor.miles))
     :equal => people.map(person => Int(is_member(among, person)))
@@ -38,7 +38,7 @@ spec fn stakes(split: Sharing, among: Group, street: Street, shares: [Int]) -> [
 spec fn portion(receipt: Receipt, person: Int, street: Street, shares: [Int], cent: Int) -> Int {
   opaque
 
-  all = stakes(receipt.split, receipt.among, street, shares)
+  all = stakes(receipt.sharing, receipt.among, street, shares)
   if all.sum() <= 0 { return 0 }
   receipt.amount.units * (cent / all.sum()) * (all.get(person) else 0)
 }
@@ -46,7 +46,7 @@ spec fn portion(receipt: Receipt, person: Int, street: Street, shares: [Int], ce
 // These units are so small that `portion` divides with nothing left over.
 spec fn is_fine_enough(cent: Int, street: Street, shares: [Int]) -> Bool {
   cent > 0 and every receipt in street.receipts {
-    divides(stakes(receipt.split, receipt.among, street, shares).sum(), cent)
+    divides(stakes(receipt.sharing, receipt.among, street, shares).sum(), cent)
   }
 }
 
@@ -61,9 +61,9 @@ spec fn units_per_cent(street: Street, shares: [Int]) -> Int {
 }
 
 // A neighbor's portions of all the receipts that are shared in one way.
-spec fn exact_part(split: Sharing, person: Int, street: Street, shares: [Int], cent: Int) -> Int {
+spec fn exact_part(sharing: Sharing, person: Int, street: Street, shares: [Int], cent: Int) -> Int {
   street.receipts.sum(receipt => {
-    if receipt.split == split { portion(receipt, person, street, shares, cent) } else { 0 }
+    if receipt.sharing == sharing { portion(receipt, person, street, shares, cent) } else { 0 }
   })
 }
 
@@ -100,11 +100,11 @@ pub spec fn are_rounded_once(
     }
 }
 
-fn weights(split: Sharing, among: Group, street: Street, shares: [i128]) -> List<i128> {
-  claim result == stakes(split, among, street, shares)
+fn weights(sharing: Sharing, among: Group, street: Street, shares: [i128]) -> List<i128> {
+  claim result == stakes(sharing, among, street, shares)
 
   people = street.neighbors.size
-  wanted: List<i128> = match split {
+  wanted: List<i128> = match sharing {
     :package => shares
     :miles => street.neighbors.map(neighbor => i128(neighbor.miles))
     :equal => List.filled_by(people, person => i128(Int(groups.has(among, person))))
@@ -128,7 +128,7 @@ fn common_denominator(street: Street, shares: [i128]) -> Integer {
 
 fn portions_of(receipt: Receipt, street: Street, shares: [i128], cent: Integer) -> List<Integer> {
   proved require are_shares_for(shares, street), cent.value() > 0
-  proved require divides(stakes(receipt.split, receipt.among, street, shares).sum(), cent.value())
+  proved require divides(stakes(receipt.sharing, receipt.among, street, shares).sum(), cent.value())
   claim result.size == street.neighbors.size
   claim every person, own in result {
     own.value() == portion(receipt, person, street, shares, cent.value())
@@ -140,7 +140,7 @@ fn portions_of(receipt: Receipt, street: Street, shares: [i128], cent: Integer) 
 
   claim values(result).sum() == receipt.amount.units * cent.value()
 
-  by = weights(receipt.split, receipt.among, street, shares)
+  by = weights(receipt.sharing, receipt.among, street, shares)
   division = cent.div_rem_floor(Integer.from_i128(by.sum())) else panic("someone has a weight")
   proof big.division_is_unique(
     cent.value(),
@@ -154,35 +154,35 @@ fn portions_of(receipt: Receipt, street: Street, shares: [i128], cent: Integer) 
   portions
 }
 
-spec fn spent_on(split: Sharing, receipts: [Receipt]) -> Int {
-  receipts.sum(receipt => if receipt.split == split { receipt.amount.units } else { 0 })
+spec fn spent_on(sharing: Sharing, receipts: [Receipt]) -> Int {
+  receipts.sum(receipt => if receipt.sharing == sharing { receipt.amount.units } else { 0 })
 }
 
 // Each neighbor's portions of all the receipts that are shared in one way.
-fn column(split: Sharing, street: Street, shares: [i128], cent: Integer) -> List<Integer> {
+fn column(sharing: Sharing, street: Street, shares: [i128], cent: Integer) -> List<Integer> {
   proved require are_shares_for(shares, street), is_fine_enough(cent.value(), street, shares)
   claim result.size == street.neighbors.size
   claim every person, own in result {
-    own.value() == exact_part(split, person, street, shares, cent.value())
+    own.value() == exact_part(sharing, person, street, shares, cent.value())
   }
 
   claim if has_no_refund(street.receipts) {
     every own in result { own.value() >= 0 }
   }
 
-  claim values(result).sum() == spent_on(split, street.receipts) * cent.value()
+  claim values(result).sum() == spent_on(sharing, street.receipts) * cent.value()
 
   var totals = List.filled(street.neighbors.size, Integer.from_int(0))
   for done, receipt in street.receipts {
     invariant totals.size == street.neighbors.size
-    invariant values(totals).sum() == spent_on(split, street.receipts[..done]) * cent.value()
+    invariant values(totals).sum() == spent_on(sharing, street.receipts[..done]) * cent.value()
     invariant if has_no_refund(street.receipts) {
       every own in totals { own.value() >= 0 }
     }
 
     invariant every person, own in totals {
       own.value() == street.receipts[..done].sum(earlier => {
-        if earlier.split == split {
+        if earlier.sharing == sharing {
           portion(earlier, person, street, shares, cent.value())
         } else {
           0
@@ -190,7 +190,7 @@ fn column(split: Sharing, street: Street, shares: [i128], cent: Integer) -> List
       })
     }
 
-    if receipt.split == split {
+    if receipt.sharing == sharing {
       totals = added(totals, portions_of(receipt, street, shares, cent))
     }
   }

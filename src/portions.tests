@@ -2,8 +2,8 @@ import ./catalog { Catalog }
 import ./ledger { ReceiptAmount }
 import ./street { Neighbor }
 
-fn receipt(amount: ReceiptAmount, split: Sharing, among: Group = 0b111) -> Receipt {
-  Receipt { amount, paid_by: 0, split, among }
+fn receipt(amount: ReceiptAmount, sharing: Sharing, among: Group = 0b111) -> Receipt {
+  Receipt { amount, paid_by: 0, sharing, among }
 }
 
 fn shared_out(receipts: [Receipt], shares: [i128], miles: [Int]) -> FinalBills {

@@ -258,7 +258,7 @@ pub fn write_settlement<E>(street: Street, settled: Settlement, print: fn(Str) f
   package = split.known_package(driven, groups.everyone(driven.neighbors.size))
   total = street.receipts.sum(receipt => receipt.amount)
   for_package =
-    street.receipts.filter(receipt => receipt.split is :package).sum(receipt => receipt.amount)
+    street.receipts.filter(receipt => receipt.sharing is :package).sum(receipt => receipt.amount)
   refunded = street.receipts.filter(receipt => receipt.amount < 0).sum(refund => -refund.amount)
   print("")
   print("SETTLING UP")

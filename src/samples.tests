@@ -147,11 +147,11 @@ pub fn served_busy_street(seed: Int) -> Street {
 
 // Its amount is from 0 to 3 times `cents`.
 pub fn draw_receipt(edit rng: Rng, people: Int, cents: Int) -> Receipt {
-  split = Sharing.all[rng.below(3)]
+  sharing = Sharing.all[rng.below(3)]
   everyone = 2.pow(people) - 1
-  among = if split is :equal and rng.chance(0.7) { 1 + rng.below(everyone) } else { everyone }
+  among = if sharing is :equal and rng.chance(0.7) { 1 + rng.below(everyone) } else { everyone }
   amount = Money.units(cents * rng.below(4))
-  Receipt { amount, paid_by: rng.below(people), split, among }
+  Receipt { amount, paid_by: rng.below(people), sharing, among }
 }
 
 // Adds miles driven, receipts and transfers. Their steps are drawn as a busy street's are.
@@ -213,7 +213,7 @@ fn year_lists(street: Street) -> List<(Str, List<Text>)> {
     entry("receipt", [
       ("amount", "{receipt.amount}", ""),
       ("paid_by", people[receipt.paid_by], ""),
-      ("split", json.quote(receipt.split.name), ""),
+      ("split", json.quote(receipt.sharing.name), ""),
       ("among", if among.size == people.size { "" } else { "[{among.join(", ")}]" }, ""),
     ])
   })

@@ -54,7 +54,7 @@ spec fn went_as_planned(street: Street, planned: Split) -> Bool {
     and (every neighbor in street.neighbors {
       neighbor.driven is none or neighbor.driven == neighbor.miles
     })
-    and (every receipt in street.receipts { receipt.split is :package })
+    and (every receipt in street.receipts { receipt.sharing is :package })
     and street.receipts.sum(receipt => receipt.amount.units) == planned.bills.sum()
 }
 

@@ -19,7 +19,7 @@ test "a year can't be settled if no package suits the miles driven" {
 // Without the refund, the final bills are 3,160.00 and 2,400.00.
 fn year_with_equal_refund(amount: Money, among: groups.Group) -> Street {
   var input = year.street()
-  input.receipts.push(Receipt { amount: -amount, paid_by: 0, split: :equal, among })
+  input.receipts.push(Receipt { amount: -amount, paid_by: 0, sharing: :equal, among })
   input
 }
 
@@ -33,7 +33,7 @@ test "of several negative bills, the first listed is named" {
 }
 
 test "half a cent below zero is allowed if the leftover cent makes it up" {
-  half_a_cent_each = Receipt { amount: -0.01, paid_by: 0, split: :equal, among: 0b11 }
+  half_a_cent_each = Receipt { amount: -0.01, paid_by: 0, sharing: :equal, among: 0b11 }
   var first = year_with_equal_refund(3160, 0b01), second = year_with_equal_refund(2400, 0b10)
   first.receipts.push(half_a_cent_each)
   second.receipts.push(half_a_cent_each)
@@ -48,7 +48,13 @@ test "a year that goes as planned ends with the planned bills" (seed: u32) {
   var left = planned.sum()
   while left > 0 {
     cents = min(left.ceil_div(3), 100_000_000_000)
-    input.receipts.push(Receipt { amount: Money.units(cents), paid_by: 0, split: :package, among })
+    input.receipts.push(Receipt {
+      amount: Money.units(cents),
+      paid_by: 0,
+      sharing: :package,
+      among,
+    })
+
     left -= cents
   }
 

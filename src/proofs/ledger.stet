@@ -4,7 +4,7 @@ part of ledger
 pub spec fn is_full_refund(refund: Receipt, receipt: Receipt) -> Bool {
   refund.amount.units == -receipt.amount.units
     and refund.paid_by == receipt.paid_by
-    and refund.split == receipt.split
+    and refund.sharing == receipt.sharing
     and refund.among == receipt.among
 }
 

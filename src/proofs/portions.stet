@@ -34,7 +34,7 @@ proof fn product_is_fine_enough(
   a_factor_divides(for_package, for_miles * multiple_of_headcounts, cent)
   a_factor_divides(for_miles, for_package * multiple_of_headcounts, cent)
   prove every receipt in street.receipts {
-    divides(stakes(receipt.split, receipt.among, street, shares).sum(), cent)
+    divides(stakes(receipt.sharing, receipt.among, street, shares).sum(), cent)
   } by {
     a_headcount_divides(
       stakes(:equal, receipt.among, street, shares).sum(),
@@ -45,9 +45,9 @@ proof fn product_is_fine_enough(
 
 proof fn three_kinds_add_up(receipts: [Receipt], of: fn(Receipt) -> Int) {
   claim receipts.sum(of)
-    == receipts.sum(receipt => if receipt.split == :package { of(receipt) } else { 0 })
-      + receipts.sum(receipt => if receipt.split == :miles { of(receipt) } else { 0 })
-      + receipts.sum(receipt => if receipt.split == :equal { of(receipt) } else { 0 })
+    == receipts.sum(receipt => if receipt.sharing == :package { of(receipt) } else { 0 })
+      + receipts.sum(receipt => if receipt.sharing == :miles { of(receipt) } else { 0 })
+      + receipts.sum(receipt => if receipt.sharing == :equal { of(receipt) } else { 0 })
 
   if receipts.size > 0 { three_kinds_add_up(receipts[1..], of) }
 }
@@ -83,7 +83,7 @@ pub proof fn share_as_billed(
 
   require are_shares_for(shares, street), are_rounded_once(bills, parts, street, shares)
   require rounding.follows_rule(shares, orders, planned), shares.sum() == cost * orders
-  require every receipt in street.receipts { receipt.split is :package }
+  require every receipt in street.receipts { receipt.sharing is :package }
   require street.receipts.sum(receipt => receipt.amount.units) == cost, bills.sum() == cost
 
   claim bills == planned
@@ -100,7 +100,7 @@ pub proof fn share_as_billed(
     }
   } else {
     spec first = street.receipts[0]
-    prove divides(stakes(first.split, first.among, street, shares).sum(), cent)
+    prove divides(stakes(first.sharing, first.among, street, shares).sum(), cent)
     spec per_share = cent / shares.sum()
     prove every person, share in shares {
       exact_bill(person, street, shares, cent) == (cost * per_share) * share
@@ -145,11 +145,11 @@ proof fn portions_cancel(
     b.receipts + extra,
     receipt => portion(receipt, person, a, shares, cent),
   )
-  prove every split: Sharing {
-    exact_part(split, person, a, shares, cent) == exact_part(split, person, b, shares, cent)
+  prove every sharing: Sharing {
+    exact_part(sharing, person, a, shares, cent) == exact_part(sharing, person, b, shares, cent)
   } by {
     permutation_sum(a.receipts, b.receipts + extra, receipt => {
-      if receipt.split == split { portion(receipt, person, a, shares, cent) } else { 0 }
+      if receipt.sharing == sharing { portion(receipt, person, a, shares, cent) } else { 0 }
     })
   }
 }

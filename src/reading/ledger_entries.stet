@@ -45,16 +45,16 @@ pub fn read_transfers(entries: [TransferEntry], neighbors: [Name]) -> List<Trans
 
 fn ReceiptEntry.receipt(self, neighbors: [Name]) -> Receipt {
   paid_by = person_named(@paid_by, "paid_by", neighbors)
-  split = Sharing.from_name(@split) else fail BadField {
+  sharing = Sharing.from_name(@split) else fail BadField {
     field: "split",
     problem: quoted(@split) + ` isn't "package", "miles" or "equal"`,
   }
 
-  if @among is not none and split is not :equal {
+  if @among is not none and sharing is not :equal {
     fail BadField { field: "among", problem: `is only for a receipt whose split is "equal"` }
   }
 
-  Receipt { amount: @amount, paid_by, split, among: @sharers(neighbors) }
+  Receipt { amount: @amount, paid_by, sharing, among: @sharers(neighbors) }
 }
 
 fn ReceiptEntry.sharers(self, neighbors: [Name]) -> Group {

@@ -5,10 +5,10 @@ test "the example's miles driven, receipts and transfers are read" {
   input = year.street()
   expect input.neighbors.map(neighbor => neighbor.driven) == [2000, 6000]
   expect input.receipts == [
-    Receipt { amount: 3400, paid_by: 0, split: :package, among: 0b11 },
-    Receipt { amount: 1700, paid_by: 1, split: :package, among: 0b11 },
-    Receipt { amount: 400, paid_by: 1, split: :miles, among: 0b11 },
-    Receipt { amount: 60, paid_by: 0, split: :equal, among: 0b10 },
+    Receipt { amount: 3400, paid_by: 0, sharing: :package, among: 0b11 },
+    Receipt { amount: 1700, paid_by: 1, sharing: :package, among: 0b11 },
+    Receipt { amount: 400, paid_by: 1, sharing: :miles, among: 0b11 },
+    Receipt { amount: 60, paid_by: 0, sharing: :equal, among: 0b10 },
   ]
 
   expect input.transfers == [Transfer { from: 1, to: 0, amount: 200 }]
