@@ -1,7 +1,7 @@
 // Finds the subgroups that would pay less on their own.
 import ./groups { Group, is_member }
+import ./pricing { Allocation }
 import ./shapley
-import ./split { Split }
 
 pub data Breakaway {
   group: Group,
@@ -12,8 +12,8 @@ pub spec fn owed_by(group: Int, bills: [Int]) -> Int {
   range_list(0, bills.size).sum(person => if is_member(group, person) { bills[person] } else { 0 })
 }
 
-spec fn saving_of(group: Int, shared: Split) -> Int {
-  owed_by(group, shared.bills) - shapley.cost_of(split.totals(shared.costs), group)
+spec fn saving_of(group: Int, allocation: Allocation) -> Int {
+  owed_by(group, allocation.bills) - shapley.cost_of(pricing.totals(allocation.costs), group)
 }
 
 spec fn comes_before(a: Breakaway, b: Breakaway) -> Bool {
@@ -21,23 +21,23 @@ spec fn comes_before(a: Breakaway, b: Breakaway) -> Bool {
 }
 
 // What the group would save if it paid its exact shares, in the same unit as those.
-spec fn exact_saving_of(group: Int, shared: Split) -> Int {
-  people = shared.shares.size
+spec fn exact_saving_of(group: Int, allocation: Allocation) -> Int {
+  people = allocation.shares.size
   members = range_list(0, people).filter(person => is_member(group, person))
-  members.sum(person => shared.shares[person])
-    - shapley.cost_of(split.totals(shared.costs), group) * shapley.factorial(people)
+  members.sum(person => allocation.shares[person])
+    - shapley.cost_of(pricing.totals(allocation.costs), group) * shapley.factorial(people)
 }
 
 // The largest saving comes first.
-pub fn find(shared: Split) -> List<Breakaway> {
+pub fn find(allocation: Allocation) -> List<Breakaway> {
   claim every breakaway in result {
-    0 < breakaway.group < shared.costs.size
-      and breakaway.saving == saving_of(breakaway.group, shared)
+    0 < breakaway.group < allocation.costs.size
+      and breakaway.saving == saving_of(breakaway.group, allocation)
       and breakaway.saving > 0
   }
 
-  claim every group in 1..shared.costs.size {
-    if saving_of(group, shared) > 0 {
+  claim every group in 1..allocation.costs.size {
+    if saving_of(group, allocation) > 0 {
       any breakaway in result { breakaway.group == group }
     }
   }
@@ -48,13 +48,13 @@ pub fn find(shared: Split) -> List<Breakaway> {
   }
 
   var found = List<Breakaway>()
-  for group in 1..shared.costs.size {
+  for group in 1..allocation.costs.size {
     invariant every breakaway in found { breakaway.group < group }
     invariant every later in 0..found.size {
       every earlier in 0..later { found[earlier].group < found[later].group }
     }
 
-    saving = billed(shared.bills, group) - shared.costs[group].total()
+    saving = billed(allocation.bills, group) - allocation.costs[group].total()
     if saving > 0 { found.push(Breakaway { group, saving }) }
   }
 
@@ -74,10 +74,10 @@ pub fn billed(bills: [Int], group: Group) -> Int {
 }
 
 // Returns true if the group would save nothing if it paid its exact shares.
-pub fn Breakaway.is_from_rounding(self, shared: Split) -> Bool {
-  claim result == (exact_saving_of(@group, shared) <= 0)
+pub fn Breakaway.is_from_rounding(self, allocation: Allocation) -> Bool {
+  claim result == (exact_saving_of(@group, allocation) <= 0)
 
-  people = shared.shares.size
-  exact = groups.members(@group, people).sum(person => shared.shares[person])
-  exact <= i128(shared.costs[@group].total()) * shapley.order_count(people)
+  people = allocation.shares.size
+  exact = groups.members(@group, people).sum(person => allocation.shares[person])
+  exact <= i128(allocation.costs[@group].total()) * shapley.order_count(people)
 }

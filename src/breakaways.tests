@@ -5,18 +5,18 @@ test "just the groups whose own package costs less than their bills are found" (
   drawn: DrawnStreet,
 ) {
   street = drawn.served_street()
-  shared = split.split(street)
+  allocation = pricing.allocate(street)
   var expected = List<Breakaway>()
   for group in 1..2.pow(street.neighbors.size) {
-    var saving = -split.package_for(street, group).cost().units
-    for person, bill in shared.bills { saving += bill * ((group / 2.pow(person)) % 2) }
+    var saving = -pricing.package_for(street, group).cost().units
+    for person, bill in allocation.bills { saving += bill * ((group / 2.pow(person)) % 2) }
     if saving > 0 { expected.push(Breakaway { group, saving }) }
   }
 
-  expect find(shared) == expected.sorted_by(breakaway => -breakaway.saving)
+  expect find(allocation) == expected.sorted_by(breakaway => -breakaway.saving)
 }
 
 test "a group that would pay the same alone isn't found" {
   costs = [0, 5, 7, 12].map(car => Itemized { car })
-  expect find(Split(costs, 2)) == []
+  expect find(Allocation(costs, 2)) == []
 }

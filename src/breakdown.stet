@@ -3,9 +3,9 @@
 // A Shapley share of a sum is the sum of the shares of its parts. So each part is averaged over the
 // joining orders as the whole cost is, and a neighbor's parts add up to their exact share.
 import ./packages { Itemized }
+import ./pricing { Allocation }
 import ./rounding
 import ./shapley
-import ./split { Split }
 
 pub table Part | heading: Str | in_sentence: Str {
   car          | "Car"        | "the car"
@@ -31,7 +31,7 @@ fn Part.of_each(self, costs: [Itemized]) -> List<Int> {
 
 // One neighbor's parts, in the order of `Part.all`.
 pub data Breakdown {
-  shares: List<i128>,  // Exact, in the same unit as a Split's shares.
+  shares: List<i128>,  // Exact, in the same unit as an Allocation's shares.
   cents: List<Int>,    // Rounded so that they add up to the bill.
 }
 
@@ -46,45 +46,45 @@ spec fn spent_on(part: Part, costs: [Itemized]) -> [Int] {
 }
 
 // What a neighbor adds to one part of the cost, totaled over every order of joining.
-spec fn added_to(part: Part, shared: Split, person: Int) -> Int {
-  people = shared.bills.size
-  shapley.added_in_all_orders(spent_on(part, shared.costs), people, person, 0, people)
+spec fn added_to(part: Part, allocation: Allocation, person: Int) -> Int {
+  people = allocation.bills.size
+  shapley.added_in_all_orders(spent_on(part, allocation.costs), people, person, 0, people)
 }
 
 // Each exact part is that part's average over the orders, and rounding moves it by under a cent.
-pub spec fn has_average_parts(row: Breakdown, shared: Split, person: Int) -> Bool {
-  orders = shapley.factorial(shared.bills.size)
+pub spec fn has_average_parts(row: Breakdown, allocation: Allocation, person: Int) -> Bool {
+  orders = shapley.factorial(allocation.bills.size)
   row.shares.size == Part.all.size and row.cents.size == Part.all.size and every part: Part {
-    row.shares[Int(part)] == added_to(part, shared, person)
-      and -orders < row.cents[Int(part)] * orders - added_to(part, shared, person) < orders
+    row.shares[Int(part)] == added_to(part, allocation, person)
+      and -orders < row.cents[Int(part)] * orders - added_to(part, allocation, person) < orders
   }
 }
 
-pub fn of(shared: Split) -> List<Breakdown> {
-  claim result.size == shared.bills.size
-  claim every person, row in result { row.cents.sum() == shared.bills[person] }
-  claim every person, row in result { has_average_parts(row, shared, person) }
+pub fn of(allocation: Allocation) -> List<Breakdown> {
+  claim result.size == allocation.bills.size
+  claim every person, row in result { row.cents.sum() == allocation.bills[person] }
+  claim every person, row in result { has_average_parts(row, allocation, person) }
   claim every row in result {
-    rounding.follows_rule(row.shares, shapley.factorial(shared.bills.size), row.cents)
+    rounding.follows_rule(row.shares, shapley.factorial(allocation.bills.size), row.cents)
   }
 
-  people = shared.bills.size
-  by_part = Part.all.map(part => shapley.added_costs(part.of_each(shared.costs), people))
+  people = allocation.bills.size
+  by_part = Part.all.map(part => shapley.added_costs(part.of_each(allocation.costs), people))
   var rows = List<Breakdown>()
-  for person, bill in shared.bills {
+  for person, bill in allocation.bills {
     shares = by_part.map(column => column[person])
     proof shapley.parts_add_up(
-      split.totals(shared.costs),
-      Part.car.of_each(shared.costs),
-      Part.add_ons.of_each(shared.costs),
-      Part.insurance.of_each(shared.costs),
-      Part.mileage.of_each(shared.costs),
+      pricing.totals(allocation.costs),
+      Part.car.of_each(allocation.costs),
+      Part.add_ons.of_each(allocation.costs),
+      Part.insurance.of_each(allocation.costs),
+      Part.mileage.of_each(allocation.costs),
       person,
       people,
-      shared.costs.size,
+      allocation.costs.size,
     )
     prove shares.sum() == shares[0] + shares[1] + shares[2] + shares[3]
-    prove shares.sum() == shared.shares[person]
+    prove shares.sum() == allocation.shares[person]
     cents = rounding.round_shares(shares, shapley.order_count(people), bill)
     rows.push(Breakdown { shares, cents })
   }

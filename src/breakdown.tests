@@ -3,10 +3,10 @@ import ./samples { DrawnStreet }
 test "a neighbor's parts add up to their share, and when rounded, to their bill" (
   drawn: DrawnStreet,
 ) {
-  shared = split.split(drawn.served_street())
-  for person, row in of(shared) {
-    expect row.shares.sum() == shared.shares[person]
-    expect row.cents.sum() == shared.bills[person]
+  allocation = pricing.allocate(drawn.served_street())
+  for person, row in of(allocation) {
+    expect row.shares.sum() == allocation.shares[person]
+    expect row.cents.sum() == allocation.bills[person]
   }
 }
 
@@ -18,7 +18,7 @@ test "a neighbor whose car has a feature built in saves the add-on that another 
     Itemized { car: 200, insurance: 10, mileage: 16 },
   ]
 
-  rows = of(Split(costs, 2))
+  rows = of(Allocation(costs, 2))
   expect rows[0].cents == [50, 10, 5, 6]
   expect rows[1].cents == [150, -10, 5, 10]
 }

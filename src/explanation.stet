@@ -2,34 +2,34 @@
 import ./breakdown { Breakdown, Part }
 import ./groups { Person }
 import ./packages { Package }
+import ./pricing { Allocation }
 import ./shapley
-import ./split { Split }
 import ./street { Street }
 import ./wording { cents, money }
 
 // Joining first and joining last are only two of the orders, but they show what the needs cost.
-pub fn of(street: Street, shared: Split, person: Person, parts: Breakdown) -> List<Text> {
+pub fn of(street: Street, allocation: Allocation, person: Person, parts: Breakdown) -> List<Text> {
   alone = groups.only(person)
   everyone = groups.everyone(street.neighbors.size)
-  own = split.known_package(street, alone)
-  needs = wording.needs(split.needs_of(street.neighbors, alone))
+  own = pricing.known_package(street, alone)
+  needs = wording.needs(pricing.needs_of(street.neighbors, alone))
   var lines: List<Text> = [
     "{street.neighbors[person].name} ({needs})",
-    "  {against_equal_split(shared, parts)}",
+    "  {against_equal_split(allocation, parts)}",
     "  Joining first adds {money(own.cost())}: {wording.package(own)}",
   ]
 
   if alone != everyone {
-    before = split.known_package(street, everyone - alone)
-    lines.push("  Joining last adds {change(before, split.known_package(street, everyone))}")
+    before = pricing.known_package(street, everyone - alone)
+    lines.push("  Joining last adds {change(before, pricing.known_package(street, everyone))}")
   }
 
   lines
 }
 
-fn against_equal_split(shared: Split, parts: Breakdown) -> Text {
-  people = shared.bills.size
-  whole = shared.costs[groups.everyone(people)]
+fn against_equal_split(allocation: Allocation, parts: Breakdown) -> Text {
+  people = allocation.bills.size
+  whole = allocation.costs[groups.everyone(people)]
 
   // An equal split gives everyone the whole cost in the orders in which they come first.
   orders_as_first = shapley.order_count(people - 1)

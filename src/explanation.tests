@@ -16,8 +16,8 @@ fn explained(neighbors: [Neighbor], person: Person) -> List<Text> {
   )
 
   street = Street { neighbors: copy neighbors, catalog }
-  shared = split.split(street)
-  of(street, shared, person, breakdown.of(shared)[person])
+  allocation = pricing.allocate(street)
+  of(street, allocation, person, breakdown.of(allocation)[person])
 }
 
 test "joining last lists each change, including those that save money" {

@@ -5,11 +5,11 @@
 import cli
 import io
 import system
+import ./pricing { NoPackage }
 import ./reading/mistakes { Mistake }
 import ./reading/street_file
 import ./report
 import ./settlement { NegativeBill, Settlement }
-import ./split { NoPackage }
 import ./street { Street }
 import ./wording
 
@@ -36,10 +36,10 @@ fn settle(street: Street) -> Settlement {
 }
 
 fn print_report(street: Street, options: Options) {
-  shared = split.split(street)
+  allocation = pricing.allocate(street)
   settled = if options.settle { settle(street) } else { none }
   io.with_stdout(add => {
-    report.write(street, shared, line => add("{line}\n"))
+    report.write(street, allocation, line => add("{line}\n"))
     if settled is some(year) {
       report.write_settlement(street, year, line => add("{line}\n"))
     }
@@ -49,7 +49,7 @@ fn print_report(street: Street, options: Options) {
 }
 
 fn no_package_message(street: Street, failure: NoPackage) -> Text {
-  needs = wording.needs(split.needs_of(street.neighbors, failure.group))
+  needs = wording.needs(pricing.needs_of(street.neighbors, failure.group))
   "no package meets the needs of {wording.names(street.neighbors, failure.group)}: {needs}"
 }
 

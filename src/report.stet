@@ -8,61 +8,61 @@ import ./groups
 import ./ledger { Sharing }
 import ./packages { Package, price }
 import ./payments { Payment }
+import ./pricing { Allocation, is_allocation_of, serves }
 import ./settlement { Settlement }
 import ./shapley
 import ./spelling
-import ./split { Split, is_split_of, serves }
 import ./street { Street }
 import ./unneeded { Sources }
 import ./wording { cents, money }
 
 // If any package at all would suit a group for less than its bills, that group has been told.
-spec fn has_shown_every_saving(street: Street, shared: Split) -> Bool {
-  every group in 1..shared.costs.size {
+spec fn has_shown_every_saving(street: Street, allocation: Allocation) -> Bool {
+  every group in 1..allocation.costs.size {
     every package: Package {
-      if serves(package, street, group) and price(package) < owed_by(group, shared.bills) {
+      if serves(package, street, group) and price(package) < owed_by(group, allocation.bills) {
         any write_breakaway(_, _, shown, _, _) returned _ { shown.group == group }
       }
     }
   }
 }
 
-pub fn write<E>(street: Street, shared: Split, print: fn(Str) fails E) {
-  proved require is_split_of(shared, street)
+pub fn write<E>(street: Street, allocation: Allocation, print: fn(Str) fails E) {
+  proved require is_allocation_of(allocation, street)
 
   // The package that's shown suits everyone, and costs just what they're billed.
   claim before write_package(package, _) {
-    serves(package, street, shared.costs.size - 1) and price(package) == shared.bills.sum()
+    serves(package, street, allocation.costs.size - 1) and price(package) == allocation.bills.sum()
   }
 
   // Nobody is told to leave for a package that doesn't suit them, or for the wrong saving.
   claim before write_breakaway(_, _, breakaway, own, _) {
     serves(own, street, breakaway.group)
-      and split.is_lowest_cost(price(own), street, breakaway.group)
-      and breakaway.saving == owed_by(breakaway.group, shared.bills) - price(own)
+      and pricing.is_lowest_cost(price(own), street, breakaway.group)
+      and breakaway.saving == owed_by(breakaway.group, allocation.bills) - price(own)
       and breakaway.saving > 0
   }
 
   claim if succeeds {
     write_package returned _
-      and write_bills(street, shared, _) returned _
-      and has_shown_every_saving(street, shared)
+      and write_bills(street, allocation, _) returned _
+      and has_shown_every_saving(street, allocation)
       and write_optional_section(unneeded_section(street), _) returned _
   }
 
-  write_package(split.known_package(street, groups.everyone(street.neighbors.size)), print)
+  write_package(pricing.known_package(street, groups.everyone(street.neighbors.size)), print)
   print("")
-  write_bills(street, shared, print)
+  write_bills(street, allocation, print)
   print("")
-  breakdowns = breakdown.of(shared)
-  write_breakdown(street, shared, breakdowns, print)
+  breakdowns = breakdown.of(allocation)
+  write_breakdown(street, allocation, breakdowns, print)
   for person, parts in breakdowns {
     print("")
-    for line in explanation.of(street, shared, person, parts) { print("  {line}") }
+    for line in explanation.of(street, allocation, person, parts) { print("  {line}") }
   }
 
   print("")
-  write_breakaways(street, shared, print)
+  write_breakaways(street, allocation, print)
   write_optional_section(unneeded_section(street), print)
 }
 
@@ -74,7 +74,7 @@ pub fn write_subgroups<E>(street: Street, print: fn(Str) fails E) {
   print("")
   print("THE CHEAPEST PACKAGE FOR EACH SUBGROUP")
   for group in listed {
-    package = split.known_package(street, group)
+    package = pricing.known_package(street, group)
     print("  {wording.names(street.neighbors, group)} would pay {money(package.cost())}:")
     print("    {wording.package(package)}")
   }
@@ -117,11 +117,11 @@ spec fn lists(row: [Text], name: Str, amount: Str) -> Bool {
   row.size == 3 and row[1] == name and row[2] == amount
 }
 
-fn write_bills<E>(street: Street, shared: Split, print: fn(Str) fails E) {
-  claim if succeeds { write_table(bill_rows(street, shared), _, _) returned _ }
+fn write_bills<E>(street: Street, allocation: Allocation, print: fn(Str) fails E) {
+  claim if succeeds { write_table(bill_rows(street, allocation), _, _) returned _ }
 
   print("BILLS")
-  write_table(bill_rows(street, shared), [:left, :right], print)
+  write_table(bill_rows(street, allocation), [:left, :right], print)
   print("")
   print("  A share is what a neighbor adds to the cost, averaged over every order of joining.")
   print("  Shares are rounded down. Leftover cents go, one each, to the shares with the largest")
@@ -129,44 +129,44 @@ fn write_bills<E>(street: Street, shared: Split, print: fn(Str) fails E) {
 }
 
 // Below the heading, each neighbor has a row with their own bill and their own share.
-fn bill_rows(street: Street, shared: Split) -> List<List<Text>> {
+fn bill_rows(street: Street, allocation: Allocation) -> List<List<Text>> {
   claim result.size == street.neighbors.size + 2
   claim every person, neighbor in street.neighbors {
     row = result[person + 1]
     orders = shapley.order_count(street.neighbors.size)
-    exact = wording.exact_cents(shared.shares[person], orders)
-    pays_more = shared.bills[person] * orders > shared.shares[person]
+    exact = wording.exact_cents(allocation.shares[person], orders)
+    pays_more = allocation.bills[person] * orders > allocation.shares[person]
     row.size == 3
       and row[0] == neighbor.name
-      and row[1] == cents(shared.bills[person])
+      and row[1] == cents(allocation.bills[person])
       and row[2] == if pays_more { "{exact}, rounded up" } else { exact }
   }
 
-  claim result[result.size - 1].get(1) == cents(shared.costs[shared.costs.size - 1].total())
+  claim result[result.size - 1].get(1) == cents(allocation.costs[allocation.costs.size - 1].total())
 
   orders = shapley.order_count(street.neighbors.size)
   var rows: List<List<Text>> = [["Neighbor", "Bill", "Exact share"]]
   for person, neighbor in street.neighbors {
-    bill = shared.bills[person]
-    share = shared.shares[person]
+    bill = allocation.bills[person]
+    share = allocation.shares[person]
     note = if i128(bill) * orders > share { ", rounded up" } else { "" }
     rows.push([neighbor.name, cents(bill), wording.exact_cents(share, orders) + note])
   }
 
-  rows.push(["Total", cents(shared.bills.sum())])
+  rows.push(["Total", cents(allocation.bills.sum())])
   rows
 }
 
 fn write_breakdown<E>(
   street: Street,
-  shared: Split,
+  allocation: Allocation,
   breakdowns: [Breakdown],
   print: fn(Str) fails E,
 ) {
   var rows: List<List<Text>> = [["Neighbor"] + Part.all.map(part => "{part.heading}") + ["Bill"]]
   for person, neighbor in street.neighbors {
     parts = breakdowns[person].cents.map(amount => cents(amount))
-    rows.push([Text(neighbor.name)] + parts + [cents(shared.bills[person])])
+    rows.push([Text(neighbor.name)] + parts + [cents(allocation.bills[person])])
   }
 
   print("WHY THE BILLS DIFFER")
@@ -180,36 +180,52 @@ fn write_breakdown<E>(
   }
 }
 
-fn write_breakaways<E>(street: Street, shared: Split, print: fn(Str) fails E) {
-  proved require is_split_of(shared, street)
-  claim if succeeds { has_shown_every_saving(street, shared) }
+fn write_breakaways<E>(street: Street, allocation: Allocation, print: fn(Str) fails E) {
+  proved require is_allocation_of(allocation, street)
+  claim if succeeds { has_shown_every_saving(street, allocation) }
 
-  found = breakaways.find(shared)
+  found = breakaways.find(allocation)
   print("WHO WOULD PAY LESS ALONE")
   if found.is_empty() {
     print("  Nobody. No subgroup has a package that costs less than its bills.")
   }
 
   for breakaway in found {
-    write_breakaway(street, shared, breakaway, split.known_package(street, breakaway.group), print)
+    write_breakaway(
+      street,
+      allocation,
+      breakaway,
+      pricing.known_package(street, breakaway.group),
+      print,
+    )
   }
 }
 
 fn write_breakaway<E>(
   street: Street,
-  shared: Split,
+  allocation: Allocation,
   breakaway: Breakaway,
   own: Package,
   print: fn(Str) fails E,
 ) {
-  print("  {breakaway_headline(street, shared, breakaway, own)}")
+  print("  {breakaway_headline(street, allocation, breakaway, own)}")
   print("    {wording.package(own)}")
 }
 
-fn breakaway_headline(street: Street, shared: Split, breakaway: Breakaway, own: Package) -> Text {
+fn breakaway_headline(
+  street: Street,
+  allocation: Allocation,
+  breakaway: Breakaway,
+  own: Package,
+) -> Text {
   who = wording.names(street.neighbors, breakaway.group)
-  billed = cents(breakaways.billed(shared.bills, breakaway.group))
-  cause = if breakaway.is_from_rounding(shared) { ", only because of leftover cents" } else { "" }
+  billed = cents(breakaways.billed(allocation.bills, breakaway.group))
+  cause = if breakaway.is_from_rounding(allocation) {
+    ", only because of leftover cents"
+  } else {
+    ""
+  }
+
   "{who} would pay {money(own.cost())} instead of {billed}, and save {cents(breakaway.saving)}{cause}:"
 }
 
@@ -255,7 +271,7 @@ pub fn write_settlement<E>(street: Street, settled: Settlement, print: fn(Str) f
   }
 
   driven = street.as_driven()
-  package = split.known_package(driven, groups.everyone(driven.neighbors.size))
+  package = pricing.known_package(driven, groups.everyone(driven.neighbors.size))
   total = street.receipts.sum(receipt => receipt.amount)
   for_package =
     street.receipts.filter(receipt => receipt.sharing is :package).sum(receipt => receipt.amount)

@@ -3,7 +3,7 @@ import ./samples { DrawnStreet }
 
 fn printed(street: Street) -> List<Text> {
   var lines = List<Text>()
-  write(street, split.split(street), line => lines.push(line))
+  write(street, pricing.allocate(street), line => lines.push(line))
   write_subgroups(street, line => lines.push(line))
   lines
 }

@@ -6,8 +6,8 @@ import ./ledger { Receipt }
 import ./packages { Package }
 import ./payments { Payment }
 import ./portions { FinalBills }
+import ./pricing { Allocation }
 import ./shapley
-import ./split { Split }
 import ./street { Street }
 
 // Amounts are in cents, and each list but the last has an item for each neighbor.
@@ -29,28 +29,28 @@ spec fn paid_by(person: Int, street: Street) -> Int {
     - street.transfers.sum(taken => if taken.to == person { taken.amount.units } else { 0 })
 }
 
-// The bills that the receipts come to by this split, whether or not one is negative.
-spec fn are_due(due: FinalBills, shared: Split, driven: Street) -> Bool {
+// The bills that the receipts come to by this allocation, whether or not one is negative.
+spec fn are_due(due: FinalBills, allocation: Allocation, driven: Street) -> Bool {
   opaque
 
-  split.is_split_of(shared, driven)
+  pricing.is_allocation_of(allocation, driven)
     and due.bills.sum() == driven.receipts.sum(receipt => receipt.amount.units)
-    and portions.are_rounded_once(due.bills, due.parts, driven, shared.shares)
+    and portions.are_rounded_once(due.bills, due.parts, driven, allocation.shares)
 }
 
-// The receipts are shared by this split of the street at the miles driven.
-spec fn goes_by(settled: Settlement, shared: Split, driven: Street) -> Bool {
-  are_due(FinalBills { bills: settled.bills, parts: settled.parts }, shared, driven)
-    and settled.package_cost == shared.bills.sum()
+// The receipts are shared by this allocation of the street at the miles driven.
+spec fn goes_by(settled: Settlement, allocation: Allocation, driven: Street) -> Bool {
+  are_due(FinalBills { bills: settled.bills, parts: settled.parts }, allocation, driven)
+    and settled.package_cost == allocation.bills.sum()
 }
 
 pub spec fn is_settlement_of(settled: Settlement, street: Street) -> Bool {
-  any shared: Split { goes_by(settled, shared, street.as_driven()) }
+  any allocation: Allocation { goes_by(settled, allocation, street.as_driven()) }
 }
 
 // Everyone drove as planned, and the receipts are all for the package and add up to its cost.
-spec fn went_as_planned(street: Street, planned: Split) -> Bool {
-  split.is_split_of(planned, street)
+spec fn went_as_planned(street: Street, planned: Allocation) -> Bool {
+  pricing.is_allocation_of(planned, street)
     and (every neighbor in street.neighbors {
       neighbor.driven is none or neighbor.driven == neighbor.miles
     })
@@ -62,16 +62,16 @@ spec fn went_as_planned(street: Street, planned: Split) -> Bool {
 pub fn settle(street: Street) -> Settlement {
   spec people = street.neighbors.size
   claim every package: Package {
-    if split.serves(package, street.as_driven(), (1 << people) - 1) {
+    if pricing.serves(package, street.as_driven(), (1 << people) - 1) {
       succeeds or (fails NegativeBill { .. } and not ledger.has_no_refund(street.receipts))
     }
   }
 
   // Refunds are only refused for a bill that really would be negative.
   claim if fails NegativeBill { person, cents } {
-    cents < 0 and any shared: Split {
+    cents < 0 and any allocation: Allocation {
       any due: FinalBills {
-        are_due(due, shared, street.as_driven()) and due.bills.get(person) == cents
+        are_due(due, allocation, street.as_driven()) and due.bills.get(person) == cents
       }
     }
   }
@@ -82,7 +82,7 @@ pub fn settle(street: Street) -> Settlement {
       and every bill in result.bills { bill >= 0 }
   }
 
-  claim every planned: Split {
+  claim every planned: Allocation {
     if went_as_planned(street, planned) { succeeds and result.bills == planned.bills }
   }
 
@@ -100,14 +100,14 @@ pub fn settle(street: Street) -> Settlement {
   }
 
   driven = street.as_driven()
-  shared = split.split(driven)
-  FinalBills { bills, parts } = portions.final_bills(driven, shared.shares)
-  prove every planned: Split {
+  allocation = pricing.allocate(driven)
+  FinalBills { bills, parts } = portions.final_bills(driven, allocation.shares)
+  prove every planned: Allocation {
     if went_as_planned(street, planned) { bills == planned.bills }
   } by {
     if went_as_planned(street, planned) {
       prove driven.neighbors == street.neighbors
-      the_plan_stands(street, planned, shared, bills, parts)
+      the_plan_stands(street, planned, allocation, bills, parts)
     }
   }
 
@@ -118,7 +118,7 @@ pub fn settle(street: Street) -> Settlement {
   paid = paid_so_far(street)
   owes = List.filled_by(bills.size, person => bills[person] - paid[person])
   Settlement {
-    package_cost: shared.bills.sum(),
+    package_cost: allocation.bills.sum(),
     parts,
     bills,
     paid,

@@ -13,7 +13,7 @@ test "the example's year is settled by the shares at the miles driven" {
 }
 
 test "a year can't be settled if no package suits the miles driven" {
-  expect settle(year.replacing("6000", "6001").street()) fails split.NoPackage { group: 0b11 }
+  expect settle(year.replacing("6000", "6001").street()) fails pricing.NoPackage { group: 0b11 }
 }
 
 // Without the refund, the final bills are 3,160.00 and 2,400.00.
@@ -43,7 +43,7 @@ test "half a cent below zero is allowed if the leftover cent makes it up" {
 
 test "a year that goes as planned ends with the planned bills" (seed: u32) {
   var input = samples.served_busy_street(seed)
-  planned = split.split(input).bills
+  planned = pricing.allocate(input).bills
   among = groups.everyone(planned.size)
   var left = planned.sum()
   while left > 0 {

@@ -3,9 +3,9 @@ import tasks
 import server/scenarios { run_command }
 import ../inputs { Input, example, year }
 import ../main { refusal, run, with_tool }
+import ../pricing
 import ../reading/street_file
 import ../report
-import ../split
 
 test "a need that's listed twice is refused, with or without --settle" with scenarios {
   with_tool(() => {
@@ -71,7 +71,7 @@ test "damaged input is refused or reported on, and never hangs" (position: u16, 
   if new_byte is some(byte) { input[index] = byte } else { input.truncate(index) }
   _ = tasks.isolated(limits: tasks.Limits { cpu: :total(1s), memory: 1 << 28 }, () => {
     damaged = street_file.parse(input) catch _ { return }
-    shared = split.split(damaged) catch _ { return }
-    report.write(damaged, shared, _ => {})
+    allocation = pricing.allocate(damaged) catch _ { return }
+    report.write(damaged, allocation, _ => {})
   })
 }

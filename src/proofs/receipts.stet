@@ -40,22 +40,23 @@ proof fn are_settled_alike(a: Street, b: Street, extra: [Receipt]) {
   prove every person in 0..a.neighbors.size { paid_by(person, a) == paid_by(person, b) }
 
   // The same bills are due in both years, so if one has a negative bill, the other does too.
-  prove every shared: Split {
+  prove every allocation: Allocation {
     every due: FinalBills {
-      every other_shared: Split {
+      every other_allocation: Allocation {
         every other: FinalBills {
-          if are_due(due, shared, a.as_driven()) and are_due(other, other_shared, b.as_driven()) {
-            due == other and shared.bills.sum() == other_shared.bills.sum()
+          if are_due(due, allocation, a.as_driven())
+              and are_due(other, other_allocation, b.as_driven()) {
+            due == other and allocation.bills.sum() == other_allocation.bills.sum()
           }
         }
       }
     }
   } by {
-    the_same_is_due(a.as_driven(), b.as_driven(), extra, shared, due, other_shared, other)
+    the_same_is_due(a.as_driven(), b.as_driven(), extra, allocation, due, other_allocation, other)
   }
 
-  prove if settle(a) succeeds { not settle(b) fails split.NoPackage { .. } }
-  prove if settle(b) succeeds { not settle(a) fails split.NoPackage { .. } }
+  prove if settle(a) succeeds { not settle(b) fails pricing.NoPackage { .. } }
+  prove if settle(b) succeeds { not settle(a) fails pricing.NoPackage { .. } }
   prove if settle(a) returns first and settle(b) returns second {
     first.bills == second.bills
       and first.parts == second.parts
@@ -72,18 +73,18 @@ proof fn the_same_is_due(
   a: Street,
   b: Street,
   extra: [Receipt],
-  shared: Split,
+  allocation: Allocation,
   due: FinalBills,
-  other_shared: Split,
+  other_allocation: Allocation,
   other: FinalBills,
 ) {
   require only_differ_in_receipts(a, b), ledger.come_to_the_same(a.receipts, b.receipts, extra)
-  require are_due(due, shared, a), are_due(other, other_shared, b)
-  claim due == other and shared.bills.sum() == other_shared.bills.sum()
+  require are_due(due, allocation, a), are_due(other, other_allocation, b)
+  claim due == other and allocation.bills.sum() == other_allocation.bills.sum()
 
-  prove split.is_split_of(other_shared, a)
+  prove pricing.is_allocation_of(other_allocation, a)
 
-  has_one_split(a, shared, other_shared)
+  has_one_allocation(a, allocation, other_allocation)
   permutation_sum(a.receipts, b.receipts + extra, receipt => receipt.amount.units)
-  portions.are_shared_alike(a, b, extra, shared.shares, due, other)
+  portions.are_shared_alike(a, b, extra, allocation.shares, due, other)
 }

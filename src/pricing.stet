@@ -1,5 +1,5 @@
-// Prices every subgroup of a street, and splits the whole street's cost.
-part proofs/split
+// Prices every subgroup of a street, and allocates the whole street's cost by Shapley shares.
+part proofs/pricing
 
 import ./catalog { Name }
 import ./groups { Group, Headcount, Person, is_member, joined_by }
@@ -8,7 +8,7 @@ import ./rounding
 import ./shapley
 import ./street { Neighbor, Street }
 
-pub type Split {
+pub type Allocation {
   // What each group's cheapest package costs.
   pub readonly costs: List<Itemized>,
   // Each neighbor's exact share, in cents times the number of joining orders.
@@ -35,7 +35,7 @@ pub spec fn totals(costs: [Itemized]) -> [Int] {
   costs.map(cost => cost.car + cost.add_ons + cost.insurance + cost.mileage)
 }
 
-pub fn Split.new(take costs: List<Itemized>, people: Headcount) -> Split {
+pub fn Allocation.new(take costs: List<Itemized>, people: Headcount) -> Allocation {
   require costs.size == 1 << people, costs[0] == Itemized {}
   claim result.costs == old costs and result.bills.size == people
 
@@ -45,7 +45,7 @@ pub fn Split.new(take costs: List<Itemized>, people: Headcount) -> Split {
   proof shapley.shares_add_up(cents, people, shares)
   total = cents[groups.everyone(people)]
   bills = rounding.round_shares(shares, shapley.order_count(people), total)
-  Split { costs, shares, bills }
+  Allocation { costs, shares, bills }
 }
 
 // No package suits this group, though one suits it without any one of its members.
@@ -83,8 +83,9 @@ pub spec fn prices_every_group(costs: [Int], street: Street) -> Bool {
     and every group in 1..costs.size { is_lowest_cost(costs[group], street, group) }
 }
 
-pub spec fn is_split_of(shared: Split, street: Street) -> Bool {
-  shared.bills.size == street.neighbors.size and prices_every_group(totals(shared.costs), street)
+pub spec fn is_allocation_of(allocation: Allocation, street: Street) -> Bool {
+  allocation.bills.size == street.neighbors.size
+    and prices_every_group(totals(allocation.costs), street)
 }
 
 // The parts of each group's cost are those of one package that serves it.
@@ -188,11 +189,11 @@ pub fn package_for(street: Street, group: Group) -> Package {
   packages.cheapest(street.catalog, needs) else fail NoPackage { group }
 }
 
-// For a street that has been split already, which shows that every group has a package.
+// For a street whose cost has been allocated already, which shows that every group has a package.
 pub fn known_package(street: Street, group: Group) -> Package {
   claim serves(result, street, group) and is_lowest_cost(price(result), street, group)
 
-  package_for(street, group) catch _ { panic("the split found a package for every group") }
+  package_for(street, group) catch _ { panic("every group has been priced") }
 }
 
 // A group's own subgroups have lower numbers, so a failure names no more people than it has to.
@@ -212,7 +213,7 @@ fn price_groups(street: Street) -> List<Itemized> {
   costs
 }
 
-pub fn split(street: Street) -> Split {
+pub fn allocate(street: Street) -> Allocation {
   claim if succeeds {
     prices_every_group(totals(result.costs), street)
   } else {
@@ -246,7 +247,7 @@ pub fn split(street: Street) -> Split {
     }
   }
 
-  shared = Split(price_groups(street), street.neighbors.size)
-  proof shares_are_fair(street, totals(shared.costs))
-  shared
+  allocation = Allocation(price_groups(street), street.neighbors.size)
+  proof shares_are_fair(street, totals(allocation.costs))
+  allocation
 }

@@ -47,15 +47,15 @@ test "every group costs what trying every package finds" (drawn: DrawnStreet) {
   street = drawn.street()
   expected = List.filled_by(2.pow(street.neighbors.size), at => cheapest_by_trying_all(street, at))
   if expected.find(none) is some(unserved) {
-    expect split(street) fails NoPackage { group: unserved }
+    expect allocate(street) fails NoPackage { group: unserved }
   } else {
-    expect split(street).costs.map(cost => cost.total()) == expected.filter_map(cost => cost)
+    expect allocate(street).costs.map(cost => cost.total()) == expected.filter_map(cost => cost)
   }
 }
 
 test "the bills add up, and none is negative" (drawn: DrawnStreet) {
   street = drawn.served_street()
-  bills = split(street).bills
+  bills = allocate(street).bills
   expect bills.sum() == cheapest_by_trying_all(street, 2.pow(bills.size) - 1)
   expect bills.all(bill => bill >= 0)
 }
@@ -64,6 +64,6 @@ test "neighbors with identical needs have identical shares" (drawn: DrawnStreet)
   var street = drawn.served_street()
   first = street.neighbors[0]
   street.neighbors.push(Neighbor { ..first, name: "twin", features: first.features.reversed() })
-  shares = split(street).shares
+  shares = allocate(street).shares
   expect shares.first() == shares.last()
 }

@@ -1,4 +1,4 @@
-part of split
+part of pricing
 
 proof fn shares_are_fair(street: Street, costs: [Int]) {
   require prices_every_group(costs, street)
