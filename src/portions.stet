@@ -1,7 +1,7 @@
 // Shares out the receipts, and rounds each neighbor's portions into a final bill.
 //
-// Every `street` here is at the miles driven, and `shares` are its exact shares. One of those can
-// nearly fill an i128 by itself, so portions are big integers, over one common denominator.
+// `shares` are the exact shares at the miles driven. One of those can nearly fill an i128 by
+// itself, so portions are big integers, over one common denominator.
 part proofs/portions
 
 import big { Integer }
@@ -18,16 +18,16 @@ pub data FinalBills {
   parts: List<List<Int>>,  // Each neighbor's, in the order of `Sharing.all`.
 }
 
-pub spec fn are_shares_for(shares: [Int], street: Street) -> Bool {
-  shares.size == street.neighbors.size and every share in shares { share >= 0 }
+pub spec fn are_shares_for(shares: [Int], driven: Street) -> Bool {
+  shares.size == driven.neighbors.size and every share in shares { share >= 0 }
 }
 
 // The rule for sharing: a receipt is shared in proportion to these.
-spec fn stakes(sharing: Sharing, among: Group, street: Street, shares: [Int]) -> [Int] {
-  people = range_list(0, street.neighbors.size)
+spec fn stakes(sharing: Sharing, among: Group, driven: Street, shares: [Int]) -> [Int] {
+  people = range_list(0, driven.neighbors.size)
   wanted = match sharing {
     :package => shares
-    :miles => street.neighbors.map(neighbor => Int(neighbor.miles))
+    :miles => driven.neighbors.map(neighbor => Int(neighbor.miles))
     :equal => people.map(person => Int(is_member(among, person)))
   }
 
@@ -35,78 +35,78 @@ spec fn stakes(sharing: Sharing, among: Group, street: Street, shares: [Int]) ->
 }
 
 // A neighbor's portion of a receipt, in units of which a cent has `cent`.
-spec fn portion(receipt: Receipt, person: Int, street: Street, shares: [Int], cent: Int) -> Int {
+spec fn portion(receipt: Receipt, person: Int, driven: Street, shares: [Int], cent: Int) -> Int {
   opaque
 
-  all = stakes(receipt.sharing, receipt.among, street, shares)
+  all = stakes(receipt.sharing, receipt.among, driven, shares)
   if all.sum() <= 0 { return 0 }
   receipt.amount.units * (cent / all.sum()) * (all.get(person) else 0)
 }
 
 // These units are so small that `portion` divides with nothing left over.
-spec fn is_fine_enough(cent: Int, street: Street, shares: [Int]) -> Bool {
-  cent > 0 and every receipt in street.receipts {
-    divides(stakes(receipt.sharing, receipt.among, street, shares).sum(), cent)
+spec fn is_fine_enough(cent: Int, driven: Street, shares: [Int]) -> Bool {
+  cent > 0 and every receipt in driven.receipts {
+    divides(stakes(receipt.sharing, receipt.among, driven, shares).sum(), cent)
   }
 }
 
 spec fn divides(divisor: Int, number: Int) -> Bool { divisor > 0 and number % divisor == 0 }
 
 // The units that are used. They don't depend on the receipts, so two years can be compared in them.
-spec fn units_per_cent(street: Street, shares: [Int]) -> Int {
+spec fn units_per_cent(driven: Street, shares: [Int]) -> Int {
   opaque
 
-  stakes(:package, 0, street, shares).sum() * stakes(:miles, 0, street, shares).sum()
+  stakes(:package, 0, driven, shares).sum() * stakes(:miles, 0, driven, shares).sum()
     * multiple_of_headcounts
 }
 
 // A neighbor's portions of all the receipts that are shared in one way.
-spec fn exact_part(sharing: Sharing, person: Int, street: Street, shares: [Int], cent: Int) -> Int {
-  street.receipts.sum(receipt => {
-    if receipt.sharing == sharing { portion(receipt, person, street, shares, cent) } else { 0 }
+spec fn exact_part(sharing: Sharing, person: Int, driven: Street, shares: [Int], cent: Int) -> Int {
+  driven.receipts.sum(receipt => {
+    if receipt.sharing == sharing { portion(receipt, person, driven, shares, cent) } else { 0 }
   })
 }
 
-spec fn exact_parts(person: Int, street: Street, shares: [Int], cent: Int) -> [Int] {
+spec fn exact_parts(person: Int, driven: Street, shares: [Int], cent: Int) -> [Int] {
   [
-    exact_part(:package, person, street, shares, cent),
-    exact_part(:miles, person, street, shares, cent),
-    exact_part(:equal, person, street, shares, cent),
+    exact_part(:package, person, driven, shares, cent),
+    exact_part(:miles, person, driven, shares, cent),
+    exact_part(:equal, person, driven, shares, cent),
   ]
 }
 
-spec fn exact_bill(person: Int, street: Street, shares: [Int], cent: Int) -> Int {
-  street.receipts.sum(receipt => portion(receipt, person, street, shares, cent))
+spec fn exact_bill(person: Int, driven: Street, shares: [Int], cent: Int) -> Int {
+  driven.receipts.sum(receipt => portion(receipt, person, driven, shares, cent))
 }
 
-spec fn exact_bills(street: Street, shares: [Int], cent: Int) -> [Int] {
-  range_list(0, street.neighbors.size).map(person => exact_bill(person, street, shares, cent))
+spec fn exact_bills(driven: Street, shares: [Int], cent: Int) -> [Int] {
+  range_list(0, driven.neighbors.size).map(person => exact_bill(person, driven, shares, cent))
 }
 
 // The bills, and each one's parts, are exact sums that are rounded by the rule for leftover cents.
 pub spec fn are_rounded_once(
   bills: [Int],
   parts: [List<Int>],
-  street: Street,
+  driven: Street,
   shares: [Int],
 ) -> Bool {
-  cent = units_per_cent(street, shares)
-  is_fine_enough(cent, street, shares)
-    and rounding.follows_rule(exact_bills(street, shares, cent), cent, bills)
+  cent = units_per_cent(driven, shares)
+  is_fine_enough(cent, driven, shares)
+    and rounding.follows_rule(exact_bills(driven, shares, cent), cent, bills)
     and parts.size == bills.size
     and every person, own in parts {
       own.sum() == bills[person]
-        and rounding.follows_rule(exact_parts(person, street, shares, cent), cent, own)
+        and rounding.follows_rule(exact_parts(person, driven, shares, cent), cent, own)
     }
 }
 
-fn weights(sharing: Sharing, among: Group, street: Street, shares: [i128]) -> List<i128> {
-  claim result == stakes(sharing, among, street, shares)
+fn weights(sharing: Sharing, among: Group, driven: Street, shares: [i128]) -> List<i128> {
+  claim result == stakes(sharing, among, driven, shares)
 
-  people = street.neighbors.size
+  people = driven.neighbors.size
   wanted: List<i128> = match sharing {
     :package => shares
-    :miles => street.neighbors.map(neighbor => i128(neighbor.miles))
+    :miles => driven.neighbors.map(neighbor => i128(neighbor.miles))
     :equal => List.filled_by(people, person => i128(Int(groups.has(among, person))))
   }
 
@@ -114,24 +114,24 @@ fn weights(sharing: Sharing, among: Group, street: Street, shares: [i128]) -> Li
 }
 
 // A multiple of the total of any receipt's weights, so that no portion has to be rounded.
-fn common_denominator(street: Street, shares: [i128]) -> Integer {
-  proved require are_shares_for(shares, street)
-  claim result.value() == units_per_cent(street, shares)
-  claim is_fine_enough(result.value(), street, shares)
+fn common_denominator(driven: Street, shares: [i128]) -> Integer {
+  proved require are_shares_for(shares, driven)
+  claim result.value() == units_per_cent(driven, shares)
+  claim is_fine_enough(result.value(), driven, shares)
 
-  everyone = groups.everyone(street.neighbors.size)
-  for_package = Integer.from_i128(weights(:package, everyone, street, shares).sum())
-  for_miles = Integer.from_i128(weights(:miles, everyone, street, shares).sum())
-  proof product_is_fine_enough(street, shares, everyone, for_package.value(), for_miles.value())
+  everyone = groups.everyone(driven.neighbors.size)
+  for_package = Integer.from_i128(weights(:package, everyone, driven, shares).sum())
+  for_miles = Integer.from_i128(weights(:miles, everyone, driven, shares).sum())
+  proof product_is_fine_enough(driven, shares, everyone, for_package.value(), for_miles.value())
   for_package.mul(for_miles).mul_int(multiple_of_headcounts)
 }
 
-fn portions_of(receipt: Receipt, street: Street, shares: [i128], cent: Integer) -> List<Integer> {
-  proved require are_shares_for(shares, street), cent.value() > 0
-  proved require divides(stakes(receipt.sharing, receipt.among, street, shares).sum(), cent.value())
-  claim result.size == street.neighbors.size
+fn portions_of(receipt: Receipt, driven: Street, shares: [i128], cent: Integer) -> List<Integer> {
+  proved require are_shares_for(shares, driven), cent.value() > 0
+  proved require divides(stakes(receipt.sharing, receipt.among, driven, shares).sum(), cent.value())
+  claim result.size == driven.neighbors.size
   claim every person, own in result {
-    own.value() == portion(receipt, person, street, shares, cent.value())
+    own.value() == portion(receipt, person, driven, shares, cent.value())
   }
 
   claim if receipt.amount.units >= 0 {
@@ -140,7 +140,7 @@ fn portions_of(receipt: Receipt, street: Street, shares: [i128], cent: Integer) 
 
   claim values(result).sum() == receipt.amount.units * cent.value()
 
-  by = weights(receipt.sharing, receipt.among, street, shares)
+  by = weights(receipt.sharing, receipt.among, driven, shares)
   division = cent.div_rem_floor(Integer.from_i128(by.sum())) else panic("someone has a weight")
   proof big.division_is_unique(
     cent.value(),
@@ -159,31 +159,31 @@ spec fn spent_on(sharing: Sharing, receipts: [Receipt]) -> Int {
 }
 
 // Each neighbor's portions of all the receipts that are shared in one way.
-fn column(sharing: Sharing, street: Street, shares: [i128], cent: Integer) -> List<Integer> {
-  proved require are_shares_for(shares, street), is_fine_enough(cent.value(), street, shares)
-  claim result.size == street.neighbors.size
+fn column(sharing: Sharing, driven: Street, shares: [i128], cent: Integer) -> List<Integer> {
+  proved require are_shares_for(shares, driven), is_fine_enough(cent.value(), driven, shares)
+  claim result.size == driven.neighbors.size
   claim every person, own in result {
-    own.value() == exact_part(sharing, person, street, shares, cent.value())
+    own.value() == exact_part(sharing, person, driven, shares, cent.value())
   }
 
-  claim if has_no_refund(street.receipts) {
+  claim if has_no_refund(driven.receipts) {
     every own in result { own.value() >= 0 }
   }
 
-  claim values(result).sum() == spent_on(sharing, street.receipts) * cent.value()
+  claim values(result).sum() == spent_on(sharing, driven.receipts) * cent.value()
 
-  var totals = List.filled(street.neighbors.size, Integer.from_int(0))
-  for done, receipt in street.receipts {
-    invariant totals.size == street.neighbors.size
-    invariant values(totals).sum() == spent_on(sharing, street.receipts[..done]) * cent.value()
-    invariant if has_no_refund(street.receipts) {
+  var totals = List.filled(driven.neighbors.size, Integer.from_int(0))
+  for done, receipt in driven.receipts {
+    invariant totals.size == driven.neighbors.size
+    invariant values(totals).sum() == spent_on(sharing, driven.receipts[..done]) * cent.value()
+    invariant if has_no_refund(driven.receipts) {
       every own in totals { own.value() >= 0 }
     }
 
     invariant every person, own in totals {
-      own.value() == street.receipts[..done].sum(earlier => {
+      own.value() == driven.receipts[..done].sum(earlier => {
         if earlier.sharing == sharing {
-          portion(earlier, person, street, shares, cent.value())
+          portion(earlier, person, driven, shares, cent.value())
         } else {
           0
         }
@@ -191,7 +191,7 @@ fn column(sharing: Sharing, street: Street, shares: [i128], cent: Integer) -> Li
     }
 
     if receipt.sharing == sharing {
-      totals = added(totals, portions_of(receipt, street, shares, cent))
+      totals = added(totals, portions_of(receipt, driven, shares, cent))
     }
   }
 
@@ -207,24 +207,24 @@ fn added(left: [Integer], right: [Integer]) -> List<Integer> {
   List.filled_by(left.size, at => left[at].add(right[at]))
 }
 
-pub fn final_bills(street: Street, shares: [i128]) -> FinalBills {
-  proved require are_shares_for(shares, street)
-  claim result.bills.size == street.neighbors.size
-  claim result.bills.sum() == street.receipts.sum(receipt => receipt.amount.units)
-  claim if has_no_refund(street.receipts) {
+pub fn final_bills(driven: Street, shares: [i128]) -> FinalBills {
+  proved require are_shares_for(shares, driven)
+  claim result.bills.size == driven.neighbors.size
+  claim result.bills.sum() == driven.receipts.sum(receipt => receipt.amount.units)
+  claim if has_no_refund(driven.receipts) {
     every bill in result.bills { bill >= 0 }
   }
 
-  claim are_rounded_once(result.bills, result.parts, street, shares)
+  claim are_rounded_once(result.bills, result.parts, driven, shares)
 
-  cent = common_denominator(street, shares)
-  for_package = column(:package, street, shares, cent)
-  by_miles = column(:miles, street, shares, cent)
-  equally = column(:equal, street, shares, cent)
+  cent = common_denominator(driven, shares)
+  for_package = column(:package, driven, shares, cent)
+  by_miles = column(:miles, driven, shares, cent)
+  equally = column(:equal, driven, shares, cent)
   exact = added(added(for_package, by_miles), equally)
-  proof are_the_exact_bills(values(exact), street, shares, cent.value())
-  total = street.receipts.sum(receipt => receipt.amount.units)
-  proof three_kinds_add_up(street.receipts, receipt => receipt.amount.units)
+  proof are_the_exact_bills(values(exact), driven, shares, cent.value())
+  total = driven.receipts.sum(receipt => receipt.amount.units)
+  proof three_kinds_add_up(driven.receipts, receipt => receipt.amount.units)
   bills = rounding.round_to_total(exact, cent, total)
   proof rounding.keeps_signs(values(exact), cent.value(), bills)
   var parts = List<List<Int>>()
@@ -233,14 +233,14 @@ pub fn final_bills(street: Street, shares: [i128]) -> FinalBills {
     invariant every earlier, rounded in parts {
       rounded.sum() == bills[earlier]
         and rounding.follows_rule(
-          exact_parts(earlier, street, shares, cent.value()),
+          exact_parts(earlier, driven, shares, cent.value()),
           cent.value(),
           rounded,
         )
     }
 
     own = [for_package[person], by_miles[person], equally[person]]
-    prove values(own) == exact_parts(person, street, shares, cent.value())
+    prove values(own) == exact_parts(person, driven, shares, cent.value())
     prove values(own).sum() == values(exact)[person]
     parts.push(rounding.round_to_total(own, cent, bill))
   }

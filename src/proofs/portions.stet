@@ -18,26 +18,26 @@ proof fn a_headcount_divides(people: Int, rest: Int) {
 }
 
 proof fn product_is_fine_enough(
-  street: Street,
+  driven: Street,
   shares: [Int],
   everyone: Group,
   for_package: Int,
   for_miles: Int,
 ) {
-  require are_shares_for(shares, street)
-  require for_package == stakes(:package, everyone, street, shares).sum()
-  require for_miles == stakes(:miles, everyone, street, shares).sum()
+  require are_shares_for(shares, driven)
+  require for_package == stakes(:package, everyone, driven, shares).sum()
+  require for_miles == stakes(:miles, everyone, driven, shares).sum()
 
   spec cent = for_package * for_miles * multiple_of_headcounts
-  claim is_fine_enough(cent, street, shares)
+  claim is_fine_enough(cent, driven, shares)
 
   a_factor_divides(for_package, for_miles * multiple_of_headcounts, cent)
   a_factor_divides(for_miles, for_package * multiple_of_headcounts, cent)
-  prove every receipt in street.receipts {
-    divides(stakes(receipt.sharing, receipt.among, street, shares).sum(), cent)
+  prove every receipt in driven.receipts {
+    divides(stakes(receipt.sharing, receipt.among, driven, shares).sum(), cent)
   } by {
     a_headcount_divides(
-      stakes(:equal, receipt.among, street, shares).sum(),
+      stakes(:equal, receipt.among, driven, shares).sum(),
       for_package * for_miles,
     )
   }
@@ -52,20 +52,20 @@ proof fn three_kinds_add_up(receipts: [Receipt], of: fn(Receipt) -> Int) {
   if receipts.size > 0 { three_kinds_add_up(receipts[1..], of) }
 }
 
-proof fn are_the_exact_bills(sums: [Int], street: Street, shares: [Int], cent: Int) {
-  require sums.size == street.neighbors.size
+proof fn are_the_exact_bills(sums: [Int], driven: Street, shares: [Int], cent: Int) {
+  require sums.size == driven.neighbors.size
   require every person, sum in sums {
     sum
-      == exact_part(:package, person, street, shares, cent)
-        + exact_part(:miles, person, street, shares, cent)
-        + exact_part(:equal, person, street, shares, cent)
+      == exact_part(:package, person, driven, shares, cent)
+        + exact_part(:miles, person, driven, shares, cent)
+        + exact_part(:equal, person, driven, shares, cent)
   }
 
-  claim sums == exact_bills(street, shares, cent)
+  claim sums == exact_bills(driven, shares, cent)
 
   // Each receipt counts toward just one of the three parts.
-  prove every person, sum in sums { sum == exact_bill(person, street, shares, cent) } by {
-    three_kinds_add_up(street.receipts, receipt => portion(receipt, person, street, shares, cent))
+  prove every person, sum in sums { sum == exact_bill(person, driven, shares, cent) } by {
+    three_kinds_add_up(driven.receipts, receipt => portion(receipt, person, driven, shares, cent))
   }
 }
 
@@ -73,43 +73,43 @@ proof fn are_the_exact_bills(sums: [Int], street: Street, shares: [Int], cent: I
 pub proof fn share_as_billed(
   bills: [Int],
   parts: [List<Int>],
-  street: Street,
+  driven: Street,
   shares: [Int],
   planned: [Int],
   orders: Int,
 ) {
   spec cost = planned.sum()
-  spec cent = units_per_cent(street, shares)
+  spec cent = units_per_cent(driven, shares)
 
-  require are_shares_for(shares, street), are_rounded_once(bills, parts, street, shares)
+  require are_shares_for(shares, driven), are_rounded_once(bills, parts, driven, shares)
   require rounding.follows_rule(shares, orders, planned), shares.sum() == cost * orders
-  require every receipt in street.receipts { receipt.sharing is :package }
-  require street.receipts.sum(receipt => receipt.amount.units) == cost, bills.sum() == cost
+  require every receipt in driven.receipts { receipt.sharing is :package }
+  require driven.receipts.sum(receipt => receipt.amount.units) == cost, bills.sum() == cost
 
   claim bills == planned
 
   // If the package is free, every bill is zero. Otherwise the exact bills are the shares, scaled.
   if cost == 0 {
-    prove every person, _ in shares { exact_bill(person, street, shares, cent) == 0 } by {
+    prove every person, _ in shares { exact_bill(person, driven, shares, cent) == 0 } by {
       sum_scaled(
-        street.receipts,
+        driven.receipts,
         cent / shares.size,
         receipt => receipt.amount.units,
-        receipt => portion(receipt, person, street, shares, cent),
+        receipt => portion(receipt, person, driven, shares, cent),
       )
     }
   } else {
-    spec first = street.receipts[0]
-    prove divides(stakes(first.sharing, first.among, street, shares).sum(), cent)
+    spec first = driven.receipts[0]
+    prove divides(stakes(first.sharing, first.among, driven, shares).sum(), cent)
     spec per_share = cent / shares.sum()
     prove every person, share in shares {
-      exact_bill(person, street, shares, cent) == (cost * per_share) * share
+      exact_bill(person, driven, shares, cent) == (cost * per_share) * share
     } by {
       sum_scaled(
-        street.receipts,
+        driven.receipts,
         per_share * share,
         receipt => receipt.amount.units,
-        receipt => portion(receipt, person, street, shares, cent),
+        receipt => portion(receipt, person, driven, shares, cent),
       )
     }
 
@@ -118,7 +118,7 @@ pub proof fn share_as_billed(
       orders,
       planned,
       cost * per_share,
-      exact_bills(street, shares, cent),
+      exact_bills(driven, shares, cent),
       bills,
     )
   }
