@@ -34,26 +34,32 @@ spec fn stakes(sharing: Sharing, among: Group, driven: Street, shares: [Int]) ->
   if wanted.sum() == 0 { people.map(_ => 1) } else { wanted }
 }
 
-// A neighbor's portion of a receipt, in units of which a cent has `cent`.
-spec fn portion(receipt: Receipt, person: Int, driven: Street, shares: [Int], cent: Int) -> Int {
+// A neighbor's portion of a receipt, in cents times `denominator`.
+spec fn portion(
+  receipt: Receipt,
+  person: Int,
+  driven: Street,
+  shares: [Int],
+  denominator: Int,
+) -> Int {
   opaque
 
   all = stakes(receipt.sharing, receipt.among, driven, shares)
   if all.sum() <= 0 { return 0 }
-  receipt.amount.units * (cent / all.sum()) * (all.get(person) else 0)
+  receipt.amount.units * (denominator / all.sum()) * (all.get(person) else 0)
 }
 
-// These units are so small that `portion` divides with nothing left over.
-spec fn is_fine_enough(cent: Int, driven: Street, shares: [Int]) -> Bool {
-  cent > 0 and every receipt in driven.receipts {
-    divides(stakes(receipt.sharing, receipt.among, driven, shares).sum(), cent)
+// With this denominator, `portion` divides with nothing left over.
+spec fn is_fine_enough(denominator: Int, driven: Street, shares: [Int]) -> Bool {
+  denominator > 0 and every receipt in driven.receipts {
+    divides(stakes(receipt.sharing, receipt.among, driven, shares).sum(), denominator)
   }
 }
 
 spec fn divides(divisor: Int, number: Int) -> Bool { divisor > 0 and number % divisor == 0 }
 
-// The units that are used. They don't depend on the receipts, so two years can be compared in them.
-spec fn units_per_cent(driven: Street, shares: [Int]) -> Int {
+// The denominator that's used. It doesn't depend on the receipts, so two years can be compared.
+spec fn denominator_of(driven: Street, shares: [Int]) -> Int {
   opaque
 
   stakes(:package, 0, driven, shares).sum() * stakes(:miles, 0, driven, shares).sum()
@@ -61,26 +67,37 @@ spec fn units_per_cent(driven: Street, shares: [Int]) -> Int {
 }
 
 // A neighbor's portions of all the receipts that are shared in one way.
-spec fn exact_part(sharing: Sharing, person: Int, driven: Street, shares: [Int], cent: Int) -> Int {
+spec fn exact_part(
+  sharing: Sharing,
+  person: Int,
+  driven: Street,
+  shares: [Int],
+  denominator: Int,
+) -> Int {
   driven.receipts.sum(receipt => {
-    if receipt.sharing == sharing { portion(receipt, person, driven, shares, cent) } else { 0 }
+    if receipt.sharing == sharing {
+      portion(receipt, person, driven, shares, denominator)
+    } else {
+      0
+    }
   })
 }
 
-spec fn exact_parts(person: Int, driven: Street, shares: [Int], cent: Int) -> [Int] {
+spec fn exact_parts(person: Int, driven: Street, shares: [Int], denominator: Int) -> [Int] {
   [
-    exact_part(:package, person, driven, shares, cent),
-    exact_part(:miles, person, driven, shares, cent),
-    exact_part(:equal, person, driven, shares, cent),
+    exact_part(:package, person, driven, shares, denominator),
+    exact_part(:miles, person, driven, shares, denominator),
+    exact_part(:equal, person, driven, shares, denominator),
   ]
 }
 
-spec fn exact_bill(person: Int, driven: Street, shares: [Int], cent: Int) -> Int {
-  driven.receipts.sum(receipt => portion(receipt, person, driven, shares, cent))
+spec fn exact_bill(person: Int, driven: Street, shares: [Int], denominator: Int) -> Int {
+  driven.receipts.sum(receipt => portion(receipt, person, driven, shares, denominator))
 }
 
-spec fn exact_bills(driven: Street, shares: [Int], cent: Int) -> [Int] {
-  range_list(0, driven.neighbors.size).map(person => exact_bill(person, driven, shares, cent))
+spec fn exact_bills(driven: Street, shares: [Int], denominator: Int) -> [Int] {
+  range_list(0, driven.neighbors.size)
+    .map(person => exact_bill(person, driven, shares, denominator))
 }
 
 // The bills, and each one's parts, are exact sums that are rounded by the rule for leftover cents.
@@ -90,13 +107,17 @@ pub spec fn are_rounded_once(
   driven: Street,
   shares: [Int],
 ) -> Bool {
-  cent = units_per_cent(driven, shares)
-  is_fine_enough(cent, driven, shares)
-    and rounding.follows_rule(exact_bills(driven, shares, cent), cent, bills)
+  denominator = denominator_of(driven, shares)
+  is_fine_enough(denominator, driven, shares)
+    and rounding.follows_rule(exact_bills(driven, shares, denominator), denominator, bills)
     and parts.size == bills.size
     and every person, own in parts {
       own.sum() == bills[person]
-        and rounding.follows_rule(exact_parts(person, driven, shares, cent), cent, own)
+        and rounding.follows_rule(
+          exact_parts(person, driven, shares, denominator),
+          denominator,
+          own,
+        )
     }
 }
 
@@ -114,9 +135,9 @@ fn weights(sharing: Sharing, among: Group, driven: Street, shares: [i128]) -> Li
 }
 
 // A multiple of the total of any receipt's weights, so that no portion has to be rounded.
-fn common_denominator(driven: Street, shares: [i128]) -> Integer {
+fn find_denominator(driven: Street, shares: [i128]) -> Integer {
   proved require are_shares_for(shares, driven)
-  claim result.value() == units_per_cent(driven, shares)
+  claim result.value() == denominator_of(driven, shares)
   claim is_fine_enough(result.value(), driven, shares)
 
   everyone = groups.everyone(driven.neighbors.size)
@@ -126,24 +147,33 @@ fn common_denominator(driven: Street, shares: [i128]) -> Integer {
   for_package.mul(for_miles).mul_int(multiple_of_headcounts)
 }
 
-fn portions_of(receipt: Receipt, driven: Street, shares: [i128], cent: Integer) -> List<Integer> {
-  proved require are_shares_for(shares, driven), cent.value() > 0
-  proved require divides(stakes(receipt.sharing, receipt.among, driven, shares).sum(), cent.value())
+fn portions_of(
+  receipt: Receipt,
+  driven: Street,
+  shares: [i128],
+  denominator: Integer,
+) -> List<Integer> {
+  proved require are_shares_for(shares, driven), denominator.value() > 0
+  proved require divides(
+    stakes(receipt.sharing, receipt.among, driven, shares).sum(),
+    denominator.value(),
+  )
   claim result.size == driven.neighbors.size
   claim every person, own in result {
-    own.value() == portion(receipt, person, driven, shares, cent.value())
+    own.value() == portion(receipt, person, driven, shares, denominator.value())
   }
 
   claim if receipt.amount.units >= 0 {
     every own in result { own.value() >= 0 }
   }
 
-  claim values(result).sum() == receipt.amount.units * cent.value()
+  claim values(result).sum() == receipt.amount.units * denominator.value()
 
   by = weights(receipt.sharing, receipt.among, driven, shares)
-  division = cent.div_rem_floor(Integer.from_i128(by.sum())) else panic("someone has a weight")
+  division =
+    denominator.div_rem_floor(Integer.from_i128(by.sum())) else panic("someone has a weight")
   proof big.division_is_unique(
-    cent.value(),
+    denominator.value(),
     by.sum(),
     division.quotient.value(),
     division.remainder.value(),
@@ -159,23 +189,24 @@ spec fn spent_on(sharing: Sharing, receipts: [Receipt]) -> Int {
 }
 
 // Each neighbor's portions of all the receipts that are shared in one way.
-fn column(sharing: Sharing, driven: Street, shares: [i128], cent: Integer) -> List<Integer> {
-  proved require are_shares_for(shares, driven), is_fine_enough(cent.value(), driven, shares)
+fn column(sharing: Sharing, driven: Street, shares: [i128], denominator: Integer) -> List<Integer> {
+  proved require are_shares_for(shares, driven), is_fine_enough(denominator.value(), driven, shares)
   claim result.size == driven.neighbors.size
   claim every person, own in result {
-    own.value() == exact_part(sharing, person, driven, shares, cent.value())
+    own.value() == exact_part(sharing, person, driven, shares, denominator.value())
   }
 
   claim if has_no_refund(driven.receipts) {
     every own in result { own.value() >= 0 }
   }
 
-  claim values(result).sum() == spent_on(sharing, driven.receipts) * cent.value()
+  claim values(result).sum() == spent_on(sharing, driven.receipts) * denominator.value()
 
   var totals = List.filled(driven.neighbors.size, Integer.from_int(0))
   for done, receipt in driven.receipts {
     invariant totals.size == driven.neighbors.size
-    invariant values(totals).sum() == spent_on(sharing, driven.receipts[..done]) * cent.value()
+    invariant values(totals).sum()
+      == spent_on(sharing, driven.receipts[..done]) * denominator.value()
     invariant if has_no_refund(driven.receipts) {
       every own in totals { own.value() >= 0 }
     }
@@ -183,7 +214,7 @@ fn column(sharing: Sharing, driven: Street, shares: [i128], cent: Integer) -> Li
     invariant every person, own in totals {
       own.value() == driven.receipts[..done].sum(earlier => {
         if earlier.sharing == sharing {
-          portion(earlier, person, driven, shares, cent.value())
+          portion(earlier, person, driven, shares, denominator.value())
         } else {
           0
         }
@@ -191,7 +222,7 @@ fn column(sharing: Sharing, driven: Street, shares: [i128], cent: Integer) -> Li
     }
 
     if receipt.sharing == sharing {
-      totals = added(totals, portions_of(receipt, driven, shares, cent))
+      totals = added(totals, portions_of(receipt, driven, shares, denominator))
     }
   }
 
@@ -217,32 +248,32 @@ pub fn final_bills(driven: Street, shares: [i128]) -> FinalBills {
 
   claim are_rounded_once(result.bills, result.parts, driven, shares)
 
-  cent = common_denominator(driven, shares)
-  for_package = column(:package, driven, shares, cent)
-  by_miles = column(:miles, driven, shares, cent)
-  equally = column(:equal, driven, shares, cent)
+  denominator = find_denominator(driven, shares)
+  for_package = column(:package, driven, shares, denominator)
+  by_miles = column(:miles, driven, shares, denominator)
+  equally = column(:equal, driven, shares, denominator)
   exact = added(added(for_package, by_miles), equally)
-  proof are_the_exact_bills(values(exact), driven, shares, cent.value())
+  proof are_the_exact_bills(values(exact), driven, shares, denominator.value())
   total = driven.receipts.sum(receipt => receipt.amount.units)
   proof three_kinds_add_up(driven.receipts, receipt => receipt.amount.units)
-  bills = rounding.round_to_total(exact, cent, total)
-  proof rounding.keeps_signs(values(exact), cent.value(), bills)
+  bills = rounding.round_to_total(exact, denominator, total)
+  proof rounding.keeps_signs(values(exact), denominator.value(), bills)
   var parts = List<List<Int>>()
   for person, bill in bills {
     invariant parts.size == person
     invariant every earlier, rounded in parts {
       rounded.sum() == bills[earlier]
         and rounding.follows_rule(
-          exact_parts(earlier, driven, shares, cent.value()),
-          cent.value(),
+          exact_parts(earlier, driven, shares, denominator.value()),
+          denominator.value(),
           rounded,
         )
     }
 
     own = [for_package[person], by_miles[person], equally[person]]
-    prove values(own) == exact_parts(person, driven, shares, cent.value())
+    prove values(own) == exact_parts(person, driven, shares, denominator.value())
     prove values(own).sum() == values(exact)[person]
-    parts.push(rounding.round_to_total(own, cent, bill))
+    parts.push(rounding.round_to_total(own, denominator, bill))
   }
 
   FinalBills { bills, parts }

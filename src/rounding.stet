@@ -31,17 +31,18 @@ pub spec fn values(numbers: [Integer]) -> [Int] { numbers.map(number => number.v
 // Every share is rounded down. The leftover cents then go, one each, to the shares that lost the
 // most by that, and a tie goes to the share that's listed first.
 pub fn round_to_total(numerators: [Integer], denominator: Integer, total: Int) -> List<Int> {
-  spec one_cent = denominator.value()
-  proved require -one_cent < total * one_cent - values(numerators).sum() < one_cent
+  proved require -denominator.value()
+    < total * denominator.value() - values(numerators).sum()
+    < denominator.value()
   claim result.sum() == total
-  claim follows_rule(values(numerators), one_cent, result)
+  claim follows_rule(values(numerators), denominator.value(), result)
 
   var cents = List<Int>(), lost = List<Integer>()
   for done, numerator in numerators {
     invariant cents.size == done and lost.size == done
     invariant every at in 0..done {
-      numerators[at].value() == cents[at] * one_cent + lost[at].value()
-        and 0 <= lost[at].value() < one_cent
+      numerators[at].value() == cents[at] * denominator.value() + lost[at].value()
+        and 0 <= lost[at].value() < denominator.value()
     }
 
     division = numerator.div_rem_floor(denominator) else panic("the denominator is positive")
@@ -51,15 +52,15 @@ pub fn round_to_total(numerators: [Integer], denominator: Integer, total: Int) -
 
   spec floors = cents
   spec fractions = values(lost)
-  proof floors_and_fractions_add_up(values(numerators), one_cent, floors, fractions)
+  proof floors_and_fractions_add_up(values(numerators), denominator.value(), floors, fractions)
   leftover = total - cents.sum()
   for given in 0..leftover {
     invariant cents.sum() == floors.sum() + given
-    invariant values(lost).sum() == fractions.sum() - given * one_cent
+    invariant values(lost).sum() == fractions.sum() - given * denominator.value()
     invariant every at in 0..numerators.size {
       (cents[at] == floors[at] and lost[at].value() == fractions[at])
         or (cents[at] == floors[at] + 1
-          and lost[at].value() == fractions[at] - one_cent
+          and lost[at].value() == fractions[at] - denominator.value()
           and fractions[at] > 0)
     }
 

@@ -26,7 +26,7 @@ test "it agrees with sorting the fractions" (drawn: [i16], denominator: Denomina
 
 test "fractions that only differ in their 200th bit are told apart" {
   half = Integer.from_int(1).shl(199)
-  one = half.mul_int(2)
-  expect round_to_total([half.sub_int(1), half.add_int(1)], one, 1) == [0, 1]
-  expect round_to_total([half, half], one, 1) == [1, 0]
+  denominator = half.mul_int(2)
+  expect round_to_total([half.sub_int(1), half.add_int(1)], denominator, 1) == [0, 1]
+  expect round_to_total([half, half], denominator, 1) == [1, 0]
 }

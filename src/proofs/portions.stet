@@ -28,13 +28,13 @@ proof fn product_is_fine_enough(
   require for_package == stakes(:package, everyone, driven, shares).sum()
   require for_miles == stakes(:miles, everyone, driven, shares).sum()
 
-  spec cent = for_package * for_miles * multiple_of_headcounts
-  claim is_fine_enough(cent, driven, shares)
+  spec denominator = for_package * for_miles * multiple_of_headcounts
+  claim is_fine_enough(denominator, driven, shares)
 
-  a_factor_divides(for_package, for_miles * multiple_of_headcounts, cent)
-  a_factor_divides(for_miles, for_package * multiple_of_headcounts, cent)
+  a_factor_divides(for_package, for_miles * multiple_of_headcounts, denominator)
+  a_factor_divides(for_miles, for_package * multiple_of_headcounts, denominator)
   prove every receipt in driven.receipts {
-    divides(stakes(receipt.sharing, receipt.among, driven, shares).sum(), cent)
+    divides(stakes(receipt.sharing, receipt.among, driven, shares).sum(), denominator)
   } by {
     a_headcount_divides(
       stakes(:equal, receipt.among, driven, shares).sum(),
@@ -52,20 +52,23 @@ proof fn three_kinds_add_up(receipts: [Receipt], of: fn(Receipt) -> Int) {
   if receipts.size > 0 { three_kinds_add_up(receipts[1..], of) }
 }
 
-proof fn are_the_exact_bills(sums: [Int], driven: Street, shares: [Int], cent: Int) {
+proof fn are_the_exact_bills(sums: [Int], driven: Street, shares: [Int], denominator: Int) {
   require sums.size == driven.neighbors.size
   require every person, sum in sums {
     sum
-      == exact_part(:package, person, driven, shares, cent)
-        + exact_part(:miles, person, driven, shares, cent)
-        + exact_part(:equal, person, driven, shares, cent)
+      == exact_part(:package, person, driven, shares, denominator)
+        + exact_part(:miles, person, driven, shares, denominator)
+        + exact_part(:equal, person, driven, shares, denominator)
   }
 
-  claim sums == exact_bills(driven, shares, cent)
+  claim sums == exact_bills(driven, shares, denominator)
 
   // Each receipt counts toward just one of the three parts.
-  prove every person, sum in sums { sum == exact_bill(person, driven, shares, cent) } by {
-    three_kinds_add_up(driven.receipts, receipt => portion(receipt, person, driven, shares, cent))
+  prove every person, sum in sums { sum == exact_bill(person, driven, shares, denominator) } by {
+    three_kinds_add_up(
+      driven.receipts,
+      receipt => portion(receipt, person, driven, shares, denominator),
+    )
   }
 }
 
@@ -79,7 +82,7 @@ pub proof fn share_as_billed(
   orders: Int,
 ) {
   spec cost = planned.sum()
-  spec cent = units_per_cent(driven, shares)
+  spec denominator = denominator_of(driven, shares)
 
   require are_shares_for(shares, driven), are_rounded_once(bills, parts, driven, shares)
   require rounding.follows_rule(shares, orders, planned), shares.sum() == cost * orders
@@ -90,26 +93,26 @@ pub proof fn share_as_billed(
 
   // If the package is free, every bill is zero. Otherwise the exact bills are the shares, scaled.
   if cost == 0 {
-    prove every person, _ in shares { exact_bill(person, driven, shares, cent) == 0 } by {
+    prove every person, _ in shares { exact_bill(person, driven, shares, denominator) == 0 } by {
       sum_scaled(
         driven.receipts,
-        cent / shares.size,
+        denominator / shares.size,
         receipt => receipt.amount.units,
-        receipt => portion(receipt, person, driven, shares, cent),
+        receipt => portion(receipt, person, driven, shares, denominator),
       )
     }
   } else {
     spec first = driven.receipts[0]
-    prove divides(stakes(first.sharing, first.among, driven, shares).sum(), cent)
-    spec per_share = cent / shares.sum()
+    prove divides(stakes(first.sharing, first.among, driven, shares).sum(), denominator)
+    spec per_share = denominator / shares.sum()
     prove every person, share in shares {
-      exact_bill(person, driven, shares, cent) == (cost * per_share) * share
+      exact_bill(person, driven, shares, denominator) == (cost * per_share) * share
     } by {
       sum_scaled(
         driven.receipts,
         per_share * share,
         receipt => receipt.amount.units,
-        receipt => portion(receipt, person, driven, shares, cent),
+        receipt => portion(receipt, person, driven, shares, denominator),
       )
     }
 
@@ -118,7 +121,7 @@ pub proof fn share_as_billed(
       orders,
       planned,
       cost * per_share,
-      exact_bills(driven, shares, cent),
+      exact_bills(driven, shares, denominator),
       bills,
     )
   }
@@ -129,27 +132,29 @@ proof fn portions_cancel(
   b: Street,
   extra: [Receipt],
   shares: [Int],
-  cent: Int,
+  denominator: Int,
   person: Int,
 ) {
   require a.neighbors == b.neighbors, ledger.come_to_the_same(a.receipts, b.receipts, extra)
-  claim exact_bill(person, a, shares, cent) == exact_bill(person, b, shares, cent)
-  claim exact_parts(person, a, shares, cent) == exact_parts(person, b, shares, cent)
+  claim exact_bill(person, a, shares, denominator) == exact_bill(person, b, shares, denominator)
+  claim exact_parts(person, a, shares, denominator) == exact_parts(person, b, shares, denominator)
 
   prove if extra.size == 2 {
-    portion(extra[1], person, a, shares, cent) == -portion(extra[0], person, a, shares, cent)
+    portion(extra[1], person, a, shares, denominator)
+      == -portion(extra[0], person, a, shares, denominator)
   }
 
   permutation_sum(
     a.receipts,
     b.receipts + extra,
-    receipt => portion(receipt, person, a, shares, cent),
+    receipt => portion(receipt, person, a, shares, denominator),
   )
   prove every sharing: Sharing {
-    exact_part(sharing, person, a, shares, cent) == exact_part(sharing, person, b, shares, cent)
+    exact_part(sharing, person, a, shares, denominator)
+      == exact_part(sharing, person, b, shares, denominator)
   } by {
     permutation_sum(a.receipts, b.receipts + extra, receipt => {
-      if receipt.sharing == sharing { portion(receipt, person, a, shares, cent) } else { 0 }
+      if receipt.sharing == sharing { portion(receipt, person, a, shares, denominator) } else { 0 }
     })
   }
 }
@@ -168,24 +173,24 @@ pub proof fn are_shared_alike(
     due.bills.sum() == other.bills.sum()
   claim due == other
 
-  spec cent = units_per_cent(a, shares)
+  spec denominator = denominator_of(a, shares)
   prove every person in 0..a.neighbors.size {
-    exact_bill(person, a, shares, cent) == exact_bill(person, b, shares, cent)
+    exact_bill(person, a, shares, denominator) == exact_bill(person, b, shares, denominator)
   } by {
-    portions_cancel(a, b, extra, shares, cent, person)
+    portions_cancel(a, b, extra, shares, denominator, person)
   }
 
   rounding.has_one_answer(
-    exact_bills(a, shares, cent),
-    cent,
+    exact_bills(a, shares, denominator),
+    denominator,
     due.bills,
     1,
-    exact_bills(b, shares, cent),
+    exact_bills(b, shares, denominator),
     other.bills,
   )
   prove every person, own in due.parts { own == other.parts[person] } by {
-    portions_cancel(a, b, extra, shares, cent, person)
-    spec exact = exact_parts(person, a, shares, cent)
-    rounding.has_one_answer(exact, cent, own, 1, exact, other.parts[person])
+    portions_cancel(a, b, extra, shares, denominator, person)
+    spec exact = exact_parts(person, a, shares, denominator)
+    rounding.has_one_answer(exact, denominator, own, 1, exact, other.parts[person])
   }
 }
