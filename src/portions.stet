@@ -10,7 +10,8 @@ import ./ledger { Receipt, Sharing, has_no_refund }
 import ./rounding { values }
 import ./street { Street }
 
-// The least number that every headcount from 1 to 20 divides.
+// The least number that every headcount from 1 to `groups.max_people` divides, so that any group
+// can share a receipt equally. If that limit outgrows this, `a_headcount_divides` won't prove.
 const multiple_of_headcounts = 232_792_560
 
 pub data FinalBills {
@@ -62,7 +63,9 @@ spec fn divides(divisor: Int, number: Int) -> Bool { divisor > 0 and number % di
 spec fn denominator_of(driven: Street, shares: [Int]) -> Int {
   opaque
 
-  stakes(:package, 0, driven, shares).sum() * stakes(:miles, 0, driven, shares).sum()
+  // Only an equal receipt can be among fewer than everyone.
+  everyone = (1 << driven.neighbors.size) - 1
+  stakes(:package, everyone, driven, shares).sum() * stakes(:miles, everyone, driven, shares).sum()
     * multiple_of_headcounts
 }
 
