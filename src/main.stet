@@ -9,6 +9,7 @@ import ./pricing { NoPackage }
 import ./reading/mistakes { Mistake }
 import ./reading/street_file
 import ./report
+import ./report/unneeded_features
 import ./settlement { NegativeBill, Settlement }
 import ./street { Street }
 import ./wording
@@ -39,12 +40,7 @@ fn print_report(street: Street, options: Options) {
   allocation = pricing.allocate(street)
   settled = if options.settle { settle(street) } else { none }
   io.with_stdout(add => {
-    report.write(street, allocation, line => add("{line}\n"))
-    if settled is some(year) {
-      report.write_settlement(street, year, line => add("{line}\n"))
-    }
-
-    if options.subgroups { report.write_subgroups(street, line => add("{line}\n")) }
+    report.write(street, allocation, settled, options.subgroups, line => add("{line}\n"))
   })
 }
 
@@ -69,7 +65,7 @@ fn report_no_package(street: Street, message: Str, advice: Str? = none) -> u8 {
 
   exit_code = report_error(1, message)
   if advice is some(line) { io.print_error(line) }
-  for line in report.unneeded_section(street) { io.print_error(line) }
+  for line in unneeded_features.section(street) { io.print_error(line) }
   exit_code
 }
 
