@@ -1,10 +1,17 @@
 // How the report's sections and tables are laid out.
 import unicode { Align }
 
-// A section with no lines is left out, along with the blank line above it.
+// Each section but the first begins with this, which sets it off from the one above.
+pub fn begin_section<E>(heading: Str, print: fn(Str) fails E) {
+  print("")
+  print(heading)
+}
+
+// The first line is the heading. A section with no lines is left out.
 pub fn write_optional_section<E>(lines: [Text], print: fn(Str) fails E) {
-  if not lines.is_empty() { print("") }
-  for line in lines { print(line) }
+  heading = lines.first() else return
+  begin_section(heading, print)
+  for line in lines[1..] { print(line) }
 }
 
 pub fn write_table<E>(rows: [List<Text>], alignments: [Align], print: fn(Str) fails E) {

@@ -8,7 +8,7 @@ import ../pricing { Allocation, is_allocation_of, serves }
 import ../shapley
 import ../street { Street }
 import ../wording { cents, money }
-import ./layout { write_table }
+import ./layout { begin_section, write_table }
 
 // If any package at all would suit a group for less than its bills, that group has been told.
 spec fn has_shown_every_saving(street: Street, allocation: Allocation) -> Bool {
@@ -44,9 +44,7 @@ pub fn write<E>(street: Street, allocation: Allocation, print: fn(Str) fails E) 
   }
 
   write_package(pricing.known_package(street, groups.everyone(street.neighbors.size)), print)
-  print("")
   write_bills(street, allocation, print)
-  print("")
   breakdowns = breakdown.of(allocation)
   write_breakdown(street, allocation, breakdowns, print)
   for person, parts in breakdowns {
@@ -54,7 +52,6 @@ pub fn write<E>(street: Street, allocation: Allocation, print: fn(Str) fails E) 
     for line in explanation.of(street, allocation, person, parts) { print("  {line}") }
   }
 
-  print("")
   write_breakaways(street, allocation, print)
 }
 
@@ -63,8 +60,7 @@ pub fn write_subgroups<E>(street: Street, print: fn(Str) fails E) {
   people = street.neighbors.size
   var listed = List.filled_by(groups.everyone(people), at => at + 1)
   listed.sort_by_int(group => groups.members(group, people).size)
-  print("")
-  print("THE CHEAPEST PACKAGE FOR EACH SUBGROUP")
+  begin_section("THE CHEAPEST PACKAGE FOR EACH SUBGROUP", print)
   for group in listed {
     package = pricing.known_package(street, group)
     print("  {wording.names(street.neighbors, group)} would pay {money(package.cost())}:")
@@ -112,7 +108,7 @@ spec fn lists(row: [Text], name: Str, amount: Str) -> Bool {
 fn write_bills<E>(street: Street, allocation: Allocation, print: fn(Str) fails E) {
   claim if succeeds { write_table(bill_rows(street, allocation), _, _) returned _ }
 
-  print("BILLS")
+  begin_section("BILLS", print)
   write_table(bill_rows(street, allocation), [:left, :right], print)
   print("")
   print("  A share is what a neighbor adds to the cost, averaged over every order of joining.")
@@ -161,7 +157,7 @@ fn write_breakdown<E>(
     rows.push([Text(neighbor.name)] + parts + [cents(allocation.bills[person])])
   }
 
-  print("WHY THE BILLS DIFFER")
+  begin_section("WHY THE BILLS DIFFER", print)
   write_table(rows, [:left, :right, :right, :right, :right, :right], print)
   print("")
   print(
@@ -177,7 +173,7 @@ fn write_breakaways<E>(street: Street, allocation: Allocation, print: fn(Str) fa
   claim if succeeds { has_shown_every_saving(street, allocation) }
 
   found = breakaways.find(allocation)
-  print("WHO WOULD PAY LESS ALONE")
+  begin_section("WHO WOULD PAY LESS ALONE", print)
   if found.is_empty() {
     print("  Nobody. No subgroup has a package that costs less than its bills.")
   }

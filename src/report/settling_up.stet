@@ -8,7 +8,7 @@ import ../pricing { serves }
 import ../settlement { Settlement }
 import ../street { Street }
 import ../wording { cents, money }
-import ./layout { write_table }
+import ./layout { begin_section, write_table }
 
 pub fn write<E>(street: Street, settled: Settlement, print: fn(Str) fails E) {
   proved require settlement.is_settlement_of(settled, street)
@@ -29,8 +29,7 @@ pub fn write<E>(street: Street, settled: Settlement, print: fn(Str) fails E) {
   for_package =
     street.receipts.filter(receipt => receipt.sharing is :package).sum(receipt => receipt.amount)
   refunded = street.receipts.filter(receipt => receipt.amount < 0).sum(refund => -refund.amount)
-  print("")
-  print("SETTLING UP")
+  begin_section("SETTLING UP", print)
   print("  Receipts come to {money(total)}, of which {money(for_package)} is for the package.")
   if refunded > 0 { print("  That's after refunds of {money(refunded)}.") }
   print("  At the miles driven, the cheapest package costs {cents(settled.package_cost)}:")
@@ -39,8 +38,7 @@ pub fn write<E>(street: Street, settled: Settlement, print: fn(Str) fails E) {
   write_miles(street, print)
   print("")
   write_table(settlement_rows(street, settled), [Align.left] + List.filled(6, Align.right), print)
-  print("")
-  print("WHO PAYS WHOM")
+  begin_section("WHO PAYS WHOM", print)
   if settled.payments.is_empty() { print("  Nobody owes anything.") }
   for payment in settled.payments { print(payment_line(street, payment)) }
 }
