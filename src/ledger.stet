@@ -21,8 +21,24 @@ pub data Receipt {
   among: Group,  // Everyone, unless an equal receipt lists fewer.
 }
 
+pub data Transfer { from: Person, to: Person, amount: Price }
+
 pub spec fn has_no_refund(receipts: [Receipt]) -> Bool {
   every receipt in receipts { receipt.amount.units >= 0 }
 }
 
-pub data Transfer { from: Person, to: Person, amount: Price }
+pub data Totals {
+  net: Money,
+  for_package: Money,  // Net of refunds too.
+  refunded: Money,     // As a positive amount.
+}
+
+pub fn totals(receipts: [Receipt]) -> Totals {
+  Totals {
+    net: receipts.sum(receipt => receipt.amount),
+    for_package: receipts
+      .filter(receipt => receipt.sharing is :package)
+      .sum(receipt => receipt.amount),
+    refunded: receipts.filter(receipt => receipt.amount < 0).sum(refund => -refund.amount),
+  }
+}

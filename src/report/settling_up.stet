@@ -1,7 +1,7 @@
 // The two sections that --settle adds.
 import unicode { Align }
 import ../groups
-import ../ledger { Sharing }
+import ../ledger { Sharing, Totals }
 import ../packages { price }
 import ../payments { Payment }
 import ../pricing { serves }
@@ -25,12 +25,9 @@ pub fn write<E>(street: Street, settled: Settlement, print: fn(Str) fails E) {
 
   driven = street.as_driven()
   package = pricing.known_package(driven, groups.everyone(driven.neighbors.size))
-  total = street.receipts.sum(receipt => receipt.amount)
-  for_package =
-    street.receipts.filter(receipt => receipt.sharing is :package).sum(receipt => receipt.amount)
-  refunded = street.receipts.filter(receipt => receipt.amount < 0).sum(refund => -refund.amount)
+  Totals { net, for_package, refunded } = ledger.totals(street.receipts)
   begin_section("SETTLING UP", print)
-  print("  Receipts come to {money(total)}, of which {money(for_package)} is for the package.")
+  print("  Receipts come to {money(net)}, of which {money(for_package)} is for the package.")
   if refunded > 0 { print("  That's after refunds of {money(refunded)}.") }
   print("  At the miles driven, the cheapest package costs {cents(settled.package_cost)}:")
   print("    {wording.package(package)}")
