@@ -3,16 +3,17 @@ part proofs/receipts, proofs/settlement
 
 import ./groups { Person }
 import ./ledger { Receipt }
-import ./packages { Package }
+import ./packages { Package, price }
 import ./payments { Payment }
 import ./portions { FinalBills }
 import ./pricing { Allocation }
 import ./shapley
-import ./street { Street }
+import ./street { OwnMiles, Street }
 
 // Amounts are in cents, and each list but the last has an item for each neighbor.
 pub data Settlement {
-  package_cost: Int,       // Of the cheapest package, at the miles driven.
+  package: Package,        // The cheapest for everyone, at the miles driven.
+  miles: List<OwnMiles>,   // As driven, or as planned for a neighbor who gave no reading.
   parts: List<List<Int>>,  // In the order of `Sharing.all`.
   bills: List<Int>,
   paid: List<Int>,
@@ -38,10 +39,12 @@ spec fn are_due(due: FinalBills, allocation: Allocation, driven: Street) -> Bool
     and portions.are_rounded_once(due.bills, due.parts, driven, allocation.shares)
 }
 
-// The receipts are shared by this allocation of the street at the miles driven.
+// The receipts are shared by this allocation, and the package and the miles are those behind it.
 spec fn goes_by(settled: Settlement, allocation: Allocation, driven: Street) -> Bool {
   are_due(FinalBills { bills: settled.bills, parts: settled.parts }, allocation, driven)
-    and settled.package_cost == allocation.bills.sum()
+    and pricing.serves(settled.package, driven, (1 << driven.neighbors.size) - 1)
+    and price(settled.package) == allocation.bills.sum()
+    and settled.miles == driven.neighbors.map(neighbor => neighbor.miles)
 }
 
 pub spec fn is_settlement_of(settled: Settlement, street: Street) -> Bool {
@@ -117,13 +120,12 @@ pub fn settle(street: Street) -> Settlement {
 
   paid = paid_so_far(street)
   owes = List.filled_by(bills.size, person => bills[person] - paid[person])
-  Settlement {
-    package_cost: allocation.bills.sum(),
-    parts,
-    bills,
-    paid,
-    payments: payments.square_up(owes),
-  }
+
+  // The package borrows from the caller's catalog, since `driven` ends with this call.
+  needs = pricing.needs_of(driven.neighbors, groups.everyone(bills.size))
+  package = packages.cheapest(street.catalog, needs) else panic("every group has been priced")
+  miles = driven.neighbors.map(neighbor => neighbor.miles)
+  Settlement { package, miles, parts, bills, paid, payments: payments.square_up(owes) }
 }
 
 fn paid_so_far(street: Street) -> List<Int> {

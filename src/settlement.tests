@@ -1,10 +1,15 @@
-import ./catalog { Money }
+import ./catalog { Catalog, Money }
 import ./inputs { year }
 import ./samples
 
 test "the example's year is settled by the shares at the miles driven" {
-  expect settle(year.street()) == Settlement {
-    package_cost: 500_000,
+  input = year.street()
+  Catalog { cars, bands, .. } = input.catalog
+  settled = settle(input)
+  expect settled.package.cost() == 5000
+  expect settled == Settlement {
+    package: Package { car: cars[1], add_ons: [], band: bands[0], miles: 8000 },
+    miles: [2000, 6000],
     parts: [[306_000, 10_000, 0], [204_000, 30_000, 6_000]],
     bills: [316_000, 240_000],
     paid: [326_000, 230_000],

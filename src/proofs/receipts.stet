@@ -61,7 +61,8 @@ proof fn are_settled_alike(a: Street, b: Street, extra: [Receipt]) {
     first.bills == second.bills
       and first.parts == second.parts
       and first.paid == second.paid
-      and first.package_cost == second.package_cost
+      and first.miles == second.miles
+      and first.package == second.package
   }
 
   prove if settle(a) returns first and settle(b) returns second {

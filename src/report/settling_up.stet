@@ -1,8 +1,6 @@
 // The two sections that --settle adds.
 import unicode { Align }
-import ../groups
 import ../ledger { Sharing, Totals }
-import ../packages { price }
 import ../payments { Payment }
 import ../pricing { serves }
 import ../settlement { Settlement }
@@ -13,26 +11,23 @@ import ./layout { begin_section, write_table }
 pub fn write<E>(street: Street, settled: Settlement, print: fn(Str) fails E) {
   proved require settlement.is_settlement_of(settled, street)
 
-  // The package that's shown suits everyone at the miles driven, and costs what the shares come to.
+  // The package that's shown suits everyone at the miles driven, and is the settlement's own.
   claim before wording.package(shown) {
-    serves(shown, street.as_driven(), (1 << street.neighbors.size) - 1)
-      and price(shown) == settled.package_cost
+    serves(shown, street.as_driven(), (1 << street.neighbors.size) - 1) and shown == settled.package
   }
 
   claim if succeeds {
-    wording.package returned _ and write_table(miles_rows(street), _, _) returned _
+    wording.package returned _ and write_table(miles_rows(street, settled), _, _) returned _
   }
 
-  driven = street.as_driven()
-  package = pricing.known_package(driven, groups.everyone(driven.neighbors.size))
   Totals { net, for_package, refunded } = ledger.totals(street.receipts)
   begin_section("SETTLING UP", print)
   print("  Receipts come to {money(net)}, of which {money(for_package)} is for the package.")
   if refunded > 0 { print("  That's after refunds of {money(refunded)}.") }
-  print("  At the miles driven, the cheapest package costs {cents(settled.package_cost)}:")
-  print("    {wording.package(package)}")
+  print("  At the miles driven, the cheapest package costs {money(settled.package.cost())}:")
+  print("    {wording.package(settled.package)}")
   print("")
-  write_miles(street, print)
+  write_miles(street, settled, print)
   print("")
   write_table(settlement_rows(street, settled), [Align.left] + List.filled(6, Align.right), print)
   begin_section("WHO PAYS WHOM", print)
@@ -40,8 +35,10 @@ pub fn write<E>(street: Street, settled: Settlement, print: fn(Str) fails E) {
   for payment in settled.payments { print(payment_line(street, payment)) }
 }
 
-fn write_miles<E>(street: Street, print: fn(Str) fails E) {
-  write_table(miles_rows(street), [:left, :right, :right], print)
+fn write_miles<E>(street: Street, settled: Settlement, print: fn(Str) fails E) {
+  proved require settlement.is_settlement_of(settled, street)
+
+  write_table(miles_rows(street, settled), [:left, :right, :right], print)
   without_reading = street.neighbors.filter(neighbor => neighbor.driven is none)
   if not without_reading.is_empty() {
     who = wording.listed(without_reading.map(neighbor => Text(neighbor.name)))
@@ -50,7 +47,8 @@ fn write_miles<E>(street: Street, print: fn(Str) fails E) {
 }
 
 // Below the heading, each neighbor has a row that ends with the miles that the final bills go by.
-fn miles_rows(street: Street) -> List<List<Text>> {
+fn miles_rows(street: Street, settled: Settlement) -> List<List<Text>> {
+  proved require settlement.is_settlement_of(settled, street)
   claim result.size == street.neighbors.size + 1
   claim every person, planned in street.neighbors {
     row = result[person + 1]
@@ -60,10 +58,9 @@ fn miles_rows(street: Street) -> List<List<Text>> {
       and row[2] == street.as_driven().neighbors[person].miles.with_commas()
   }
 
-  driven = street.as_driven().neighbors
   var rows: List<List<Text>> = [["Neighbor", "Miles planned", "Miles driven"]]
   for person, planned in street.neighbors {
-    rows.push([planned.name, planned.miles.with_commas(), driven[person].miles.with_commas()])
+    rows.push([planned.name, planned.miles.with_commas(), settled.miles[person].with_commas()])
   }
 
   rows
