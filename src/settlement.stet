@@ -1,12 +1,12 @@
 // Settles the year: final bills from the receipts, against what each neighbor has paid so far.
 part proofs/receipts, proofs/settlement
 
-import ./groups { Person }
+import ./groups { Group, Person }
 import ./ledger { Receipt }
-import ./packages { Package, price }
+import ./packages { Needs, Package, price }
 import ./payments { Payment }
 import ./portions { FinalBills }
-import ./pricing { Allocation }
+import ./pricing { Allocation, NoPackage }
 import ./shapley
 import ./street { OwnMiles, Street }
 
@@ -19,6 +19,9 @@ pub data Settlement {
   paid: List<Int>,
   payments: List<Payment>,
 }
+
+// At the miles driven, no package meets this group's needs. `total_miles` counts everyone's.
+pub data UncoveredMiles { group: Group, needs: Needs, total_miles: Int }
 
 // Refunds would leave this neighbor with a final bill of `cents`, which is below zero.
 pub data NegativeBill { person: Person, cents: Int }
@@ -103,7 +106,12 @@ pub fn settle(street: Street) -> Settlement {
   }
 
   driven = street.as_driven()
-  allocation = pricing.allocate(driven)
+  all_needs = pricing.needs_of(driven.neighbors, groups.everyone(driven.neighbors.size))
+  allocation = pricing.allocate(driven) catch NoPackage { group } {
+    needs = pricing.needs_of(driven.neighbors, group)
+    fail UncoveredMiles { group, needs, total_miles: all_needs.miles }
+  }
+
   FinalBills { bills, parts } = portions.final_bills(driven, allocation.shares)
   prove every planned: Allocation {
     if went_as_planned(street, planned) { bills == planned.bills }
@@ -122,8 +130,7 @@ pub fn settle(street: Street) -> Settlement {
   owes = List.filled_by(bills.size, person => bills[person] - paid[person])
 
   // The package borrows from the caller's catalog, since `driven` ends with this call.
-  needs = pricing.needs_of(driven.neighbors, groups.everyone(bills.size))
-  package = packages.cheapest(street.catalog, needs) else panic("every group has been priced")
+  package = packages.cheapest(street.catalog, all_needs) else panic("every group has been priced")
   miles = driven.neighbors.map(neighbor => neighbor.miles)
   Settlement { package, miles, parts, bills, paid, payments: payments.square_up(owes) }
 }

@@ -18,7 +18,8 @@ test "the example's year is settled by the shares at the miles driven" {
 }
 
 test "a year can't be settled if no package suits the miles driven" {
-  expect settle(year.replacing("6000", "6001").street()) fails pricing.NoPackage { group: 0b11 }
+  input = year.replacing("6000", "6001").street()
+  expect settle(input) fails UncoveredMiles { group: 0b11, total_miles: 8001, .. }
 }
 
 // Without the refund, the final bills are 3,160.00 and 2,400.00.

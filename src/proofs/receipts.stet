@@ -55,8 +55,8 @@ proof fn are_settled_alike(a: Street, b: Street, extra: [Receipt]) {
     the_same_is_due(a.as_driven(), b.as_driven(), extra, allocation, due, other_allocation, other)
   }
 
-  prove if settle(a) succeeds { not settle(b) fails pricing.NoPackage { .. } }
-  prove if settle(b) succeeds { not settle(a) fails pricing.NoPackage { .. } }
+  prove if settle(a) succeeds { not settle(b) fails UncoveredMiles { .. } }
+  prove if settle(b) succeeds { not settle(a) fails UncoveredMiles { .. } }
   prove if settle(a) returns first and settle(b) returns second {
     first.bills == second.bills
       and first.parts == second.parts
