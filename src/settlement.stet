@@ -106,10 +106,10 @@ pub fn settle(street: Street) -> Settlement {
   }
 
   driven = street.as_driven()
-  all_needs = pricing.needs_of(driven.neighbors, groups.everyone(driven.neighbors.size))
+  miles = driven.neighbors.map(neighbor => neighbor.miles)
   allocation = pricing.allocate(driven) catch NoPackage { group } {
     needs = pricing.needs_of(driven.neighbors, group)
-    fail UncoveredMiles { group, needs, total_miles: all_needs.miles }
+    fail UncoveredMiles { group, needs, total_miles: miles.sum() }
   }
 
   FinalBills { bills, parts } = portions.final_bills(driven, allocation.shares)
@@ -128,11 +128,21 @@ pub fn settle(street: Street) -> Settlement {
 
   paid = paid_so_far(street)
   owes = List.filled_by(bills.size, person => bills[person] - paid[person])
-
-  // The package borrows from the caller's catalog, since `driven` ends with this call.
-  package = packages.cheapest(street.catalog, all_needs) else panic("every group has been priced")
-  miles = driven.neighbors.map(neighbor => neighbor.miles)
+  package = package_as_driven(street, driven)
   Settlement { package, miles, parts, bills, paid, payments: payments.square_up(owes) }
+}
+
+// The package borrows from `street`'s catalog, so that a Settlement can outlive `driven`.
+fn package_as_driven(street: Street, driven: Street) -> Package {
+  from street
+  proved require identical(driven.catalog, street.catalog)
+
+  spec everyone = (1 << driven.neighbors.size) - 1
+  claim pricing.serves(result, driven, everyone)
+  claim pricing.is_lowest_cost(price(result), driven, everyone)
+
+  needs = pricing.needs_of(driven.neighbors, groups.everyone(driven.neighbors.size))
+  packages.cheapest(street.catalog, needs) else panic("every group has been priced")
 }
 
 fn paid_so_far(street: Street) -> List<Int> {
