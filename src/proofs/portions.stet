@@ -31,6 +31,7 @@ proof fn product_is_fine_enough(
   spec denominator = for_package * for_miles * multiple_of_headcounts
   claim is_fine_enough(denominator, driven, shares)
 
+  // The package's stakes and the miles' each add up to one of the factors.
   a_factor_divides(for_package, for_miles * multiple_of_headcounts, denominator)
   a_factor_divides(for_miles, for_package * multiple_of_headcounts, denominator)
   prove every receipt in driven.receipts {
@@ -64,12 +65,7 @@ proof fn are_the_exact_bills(sums: [Int], driven: Street, shares: [Int], denomin
   claim sums == exact_bills(driven, shares, denominator)
 
   // Each receipt counts toward just one of the three parts.
-  prove every person, sum in sums { sum == exact_bill(person, driven, shares, denominator) } by {
-    three_kinds_add_up(
-      driven.receipts,
-      receipt => portion(receipt, person, driven, shares, denominator),
-    )
-  }
+  prove every person, sum in sums { sum == exact_bill(person, driven, shares, denominator) }
 }
 
 // Receipts that are all for the package, and come to its cost, are shared as that cost is.

@@ -86,7 +86,7 @@ proof fn joining_costs_no_less(street: Street, costs: [Int], group: Group, perso
 
   prove 0 < larger < costs.size
   if group > 0 and not is_member(group, person) {
-    joining_adds_miles(street.neighbors, group, person)
+    joining_adds_miles(street.neighbors, group, person)  // So the smaller group drives no further.
 
     prove every package: Package {
       if serves(package, street, larger) { costs[group] <= price(package) }
@@ -117,7 +117,6 @@ proof fn one_for_all_serves_every_group(street: Street, package: Package) {
   claim if serves(package, street, everyone) { not has_unserved_group(street) }
 
   if serves(package, street, everyone) {
-    prove every person in 0..street.neighbors.size { is_member(everyone, person) }
     prove every group in 1..1 << street.neighbors.size {
       any other: Package { serves(other, street, group) }
     } by {
